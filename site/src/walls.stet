@@ -1,0 +1,62 @@
+// Walls, and how far a person can step among them. Everything here is in whole millimeters, so no
+// rounding can let anyone slip through.
+
+// Nobody's center comes this close to a wall.
+pub const shoulder = 180
+
+pub data Point { x: Int, y: Int }
+pub data Step { x: Int = 0, y: Int = 0 }
+
+// One of the hotel's own walls, or a movable partition.
+pub data Wall { left: Int, top: Int, right: Int, bottom: Int }
+
+// Whether a straight walk stays wholly on one side of the wall.
+fn Wall.is_missed_by(self, from: Point, to: Point) -> Bool {
+  max(from.x, to.x) < @left - shoulder
+    or min(from.x, to.x) > @right + shoulder
+    or max(from.y, to.y) < @top - shoulder
+    or min(from.y, to.y) > @bottom + shoulder
+}
+
+pub fn is_clear(walls: [Wall], from: Point, to: Point) -> Bool {
+  walls.all(wall => wall.is_missed_by(from, to))
+}
+
+// Where a step ends. Someone who meets a wall slides along it, and in a corner they stay put.
+pub fn walk(walls: [Wall], from: Point, step: Step) -> Point {
+  claim result == from or is_clear(walls, from, result)
+  claim result.x == from.x or result.x == from.x + step.x
+  claim result.y == from.y or result.y == from.y + step.y
+  claim if is_clear(walls, from, from.after(step)) { result == from.after(step) }
+
+  goal = from.after(step)
+  if is_clear(walls, from, goal) { return goal }
+
+  across = Point { x: goal.x, y: from.y }
+  if step.x != 0 and is_clear(walls, from, across) { return across }
+
+  down = Point { x: from.x, y: goal.y }
+  if is_clear(walls, from, down) { down } else { from }
+}
+
+pub fn Point.after(self, step: Step) -> Point { Point { x: @x + step.x, y: @y + step.y } }
+
+// This states the harm without the rule's help: however finely a clear walk is divided, no point
+// along it is in a wall. The point is `part / whole` of the way, and both sides are scaled by
+// `whole`.
+pub proof fn clear_walks_touch_no_wall(
+  walls: [Wall],
+  from: Point,
+  to: Point,
+  part: Int,
+  whole: Int,
+) {
+  require is_clear(walls, from, to) and 0 <= part <= whole and whole > 0
+
+  spec x = from.x * (whole - part) + to.x * part
+  spec y = from.y * (whole - part) + to.y * part
+  claim every wall in walls {
+    not (wall.left * whole <= x <= wall.right * whole
+      and wall.top * whole <= y <= wall.bottom * whole)
+  }
+}
