@@ -8,14 +8,14 @@ pub data Point { x: Int, y: Int }
 pub data Step { x: Int = 0, y: Int = 0 }
 
 // One of the hotel's own walls, or a movable partition.
-pub data Wall { left: Int, top: Int, right: Int, bottom: Int }
+pub data Wall { left: i32, top: i32, right: i32, bottom: i32 }
 
 // Whether a straight walk stays wholly on one side of the wall.
 fn Wall.is_missed_by(self, from: Point, to: Point) -> Bool {
-  max(from.x, to.x) < @left - shoulder
-    or min(from.x, to.x) > @right + shoulder
-    or max(from.y, to.y) < @top - shoulder
-    or min(from.y, to.y) > @bottom + shoulder
+  max(from.x, to.x) < Int(@left) - shoulder
+    or min(from.x, to.x) > Int(@right) + shoulder
+    or max(from.y, to.y) < Int(@top) - shoulder
+    or min(from.y, to.y) > Int(@bottom) + shoulder
 }
 
 pub fn is_clear(walls: [Wall], from: Point, to: Point) -> Bool {
