@@ -1,0 +1,34 @@
+import ./walls { walk }
+
+const divider = hotel.wall(16_850, 1_000, 17_150, 18_000)
+
+// How far it is to a venue's microphone for someone who follows the headings, up to 100 meters.
+fn meters_walked(walls: [Wall], from: Vector, venue: Venue) -> F64 {
+  wayfinder = Wayfinder(walls)
+  var place = from, walked = 0.0
+  while place.distance_to(venue.microphone()) > 0.1 and walked < 100.0 {
+    step = wayfinder.heading(place, venue) * 0.1
+    place = Vector.of(walk(walls, place.to_point(), step.to_step()))
+    walked += 0.1
+  }
+
+  walked
+}
+
+expect F64(columns) * cell_size == hotel.width and F64(rows) * cell_size == hotel.height
+
+test "the way across an open floor is nearly straight" {
+  // The microphones are 20 meters apart one way and 22 the other, which makes 29.7.
+  expect 29.5 < meters_walked(hotel.fixed_walls, Venue.rose.microphone(), :velvet) < 30.5
+}
+
+test "the way goes round a partition" {
+  // A string pulled tight round the partition's end would be 33.6 meters long.
+  walls = hotel.fixed_walls + [divider]
+  expect 33.6 < meters_walked(walls, Venue.rose.microphone(), :crystal) < 39.0
+}
+
+test "every venue can be reached from the garden" {
+  walls = hotel.fixed_walls + [divider]
+  expect meters_walked(walls, Vector(2.0, 2.0), each(Venue.all)) < 60.0
+}
