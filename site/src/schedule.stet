@@ -1,0 +1,83 @@
+// The two conventions' programs, and which session each guest is heading for.
+import ./hotel { Venue }
+
+// The game's time is counted in ticks from the start of the day.
+pub const ticks_per_second = 30
+
+// Each convention is split into tracks of this many guests, who follow the same sessions.
+pub const track_size = 80
+
+// A track's first guest sets off this long before a session, and the rest follow one by one, which
+// draws them out into a stream.
+pub const notice_seconds = 15
+const ticks_between_guests = 3
+
+pub table Convention | label: Str   | member: Str {
+  beekeepers         | "Beekeepers" | "Beekeeper"
+  magicians          | "Magicians"  | "Magician"
+}
+
+pub table Convention.other(self) -> Convention {
+  :beekeepers => :magicians
+  :magicians  => :beekeepers
+}
+
+// Only a talk has a microphone.
+pub type Activity = talk | mingle | line
+
+pub data Session {
+  convention: Convention,
+  track: Int,
+  start_second: u16,
+  activity: Activity,
+  venue: Venue,
+  title: Text,
+}
+
+pub fn Session.start_tick(self) -> Int { Int(@start_second) * ticks_per_second }
+
+pub type Seat = Int where 0 <= it < track_size
+pub data Ticket { convention: Convention, track: Int, seat: Seat }
+
+// The tick at which this guest leaves for a session.
+fn Ticket.departure(self, session: Session) -> Int {
+  session.start_tick() - notice_seconds * ticks_per_second + @seat * ticks_between_guests
+}
+
+fn Ticket.is_called_to(self, session: Session, tick: Int) -> Bool {
+  session.convention == @convention and session.track == @track and @departure(session) <= tick
+}
+
+// The position in `program` of the session that a guest is at, or is walking to.
+pub fn current_session(program: [Session], ticket: Ticket, tick: Int) -> Int? {
+  claim (result is none) == (not program.any(session => ticket.is_called_to(session, tick)))
+  claim if result is some(found) {
+    0 <= found < program.size
+      and ticket.is_called_to(program[found], tick)
+      and every later in found + 1..program.size { not ticket.is_called_to(program[later], tick) }
+  }
+
+  // Nobody is ever sent to the other convention's session.
+  claim if result is some(found) { program[found].convention == ticket.convention }
+
+  program.find_last_where(session => ticket.is_called_to(session, tick))
+}
+
+// Every track opens with a session at the very start of the day, so those give the guest list.
+pub fn guest_list(program: [Session]) -> List<Ticket> {
+  var tickets = List<Ticket>()
+  for opening in program.filter(session => session.start_second == 0) {
+    for seat in 0..track_size {
+      tickets.push(Ticket { convention: opening.convention, track: opening.track, seat })
+    }
+  }
+
+  tickets
+}
+
+// The hotel's clock starts at eight, and runs five minutes to each second.
+pub fn time_of_day(tick: Int) -> Text {
+  minutes = 8 * 60 + tick / ticks_per_second * 5
+  hour = minutes / 60
+  "{(hour + 11) % 12 + 1}:{(minutes % 60).zero_pad(2)} {if hour < 12 { "am" } else { "pm" }}"
+}

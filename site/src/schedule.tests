@@ -1,0 +1,37 @@
+fn session(convention: Convention, track: Int, start_second: u16) -> Session {
+  Session { convention, track, start_second, activity: :talk, venue: :rose, title: "A talk" }
+}
+
+const sample: List<Session> = [
+  session(:beekeepers, 0, 0),
+  session(:magicians, 0, 0),
+  session(:beekeepers, 0, 20),
+  session(:magicians, 0, 30),
+  session(:beekeepers, 1, 40),
+]
+
+test "guests leave for their next session one by one, starting 15 seconds before it" {
+  first = Ticket { convention: :beekeepers, track: 0, seat: 0 }
+  expect current_session(sample, first, 149) == 0
+  expect current_session(sample, first, 150) == 2
+
+  eleventh = Ticket { ..first, seat: 10 }
+  expect current_session(sample, eleventh, 179) == 0
+  expect current_session(sample, eleventh, 180) == 2
+}
+
+test "later sessions of another convention or track are ignored" {
+  expect current_session(sample, Ticket { convention: :beekeepers, track: 0, seat: 0 }, 9_999) == 2
+  expect current_session(sample, Ticket { convention: :magicians, track: 0, seat: 0 }, 9_999) == 3
+}
+
+test "the guest list has a full track for each opening session" {
+  tickets = guest_list(sample)
+  expect tickets.size == 160 and tickets.count(ticket => ticket.convention == :magicians) == 80
+  expect tickets.all(ticket => current_session(sample, ticket, 0) is not none)
+}
+
+expect time_of_day(0) == "8:00 am"
+expect time_of_day(48 * 30 - 1) == "11:55 am"
+expect time_of_day(48 * 30) == "12:00 pm"
+expect time_of_day(61 * 30) == "1:05 pm"
