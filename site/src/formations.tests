@@ -1,0 +1,24 @@
+import ./hotel { Venue }
+import ./schedule { Activity }
+import ./walls { is_clear }
+
+fn session_at(venue: Venue, activity: Activity) -> Session {
+  Session { convention: :magicians, track: 0, start_second: 0, activity, venue, title: "" }
+}
+
+test "every guest has a spot of their own, in the bay and off the platform" {
+  venue = each(Venue.all)
+  session = session_at(venue, each(Activity.all))
+  for seat in 0..track_size {
+    place = spot(session, seat, 100)
+    expect venue.bay_has(place) and place.distance_to(venue.anchor()) > hotel.platform_radius
+    expect is_clear(hotel.fixed_walls, place.to_point(), place.to_point())
+    for other in 0..seat { expect place.distance_to(spot(session, other, 100)) > 0.4 }
+  }
+}
+
+test "a line moves up a place each second, and its first guest goes to the back" {
+  line = session_at(:foyer, :line)
+  expect spot(line, 21, 30) == spot(line, 20, 0)
+  expect spot(line, 0, 30) == spot(line, 79, 0)
+}
