@@ -1,7 +1,8 @@
-// All the guests, walking through their programs a tick at a time.
+// All the guests, walking through their programs a tick at a time, and the coordinator among them.
+import ./badge { Current }
 import ./floor { Floor, is_fair_move }
 import ./formations
-import ./schedule { Session, Ticket, ticks_per_second }
+import ./schedule { Convention, Session, Ticket, ticks_per_second }
 import ./steering { Body, Neighbors }
 import ./vector { Vector }
 import ./walls { Step, Wall }
@@ -15,12 +16,14 @@ const agility = 0.2
 // `session` is the position in the program of the session that the guest is heading for.
 pub data Guest { ticket: Ticket, session: Int, velocity: Vector = Vector {} }
 
+// A crowd keeps no record of her badge. It's shown one afresh at each tick.
 pub type Crowd {
   pub readonly program: List<Session>,
   pub readonly guests: List<Guest>,
   pub readonly floor: Floor,
   pub readonly tick: Int,
-  wayfinder: Wayfinder,
+  pub readonly wayfinder: Wayfinder,
+  pub readonly coordinator_velocity: Vector = Vector {},
 }
   claim @floor.inside + @floor.outside == @guests.size
   claim every guest in @guests { follows_own_schedule(@program, guest) }
@@ -52,26 +55,46 @@ fn session_for(program: [Session], ticket: Ticket, tick: Int) -> Int {
 
 pub fn Crowd.place_of(self, guest: Int) -> Vector { Vector.of(@floor.guests[guest]) }
 
-pub fn Crowd.advance(edit self) {
+pub fn Crowd.coordinator(self) -> Vector { Vector.of(@floor.coordinator) }
+
+fn Crowd.body_of(self, guest: Int) -> Body {
+  Body { place: @place_of(guest), velocity: @guests[guest].velocity }
+}
+
+// The current that she's in while she shows this badge.
+pub fn Crowd.current(self, showing: Convention) -> Current {
+  var colleagues = List<Body>()
+  for i, guest in @guests {
+    if badge.reaction(guest.ticket.convention, showing) == :carry { colleagues.push(@body_of(i)) }
+  }
+
+  Current.among(colleagues, @coordinator())
+}
+
+pub fn Crowd.advance(edit self, showing: Convention, heading: Vector) {
   claim is_fair_move(old @floor, @floor)
   claim @tick == old @tick + 1
 
-  guests = @steered_guests()
-  @floor.move_everyone(guests.map(guest => (guest.velocity * tick_seconds).to_step()), Step {})
+  guests = @steered_guests(showing)
+  velocity = eased(@coordinator_velocity, @current(showing).carry(heading))
+  @floor.move_everyone(guests.map(guest => step_at(guest.velocity)), step_at(velocity))
   @guests = guests
+  @coordinator_velocity = velocity
   @tick += 1
 }
 
 // The guests, once each has checked the schedule and chosen a velocity.
-fn Crowd.steered_guests(self) -> List<Guest> {
-  bodies =
-    List.filled_by(@guests.size, i => Body { place: @place_of(i), velocity: @guests[i].velocity })
+fn Crowd.steered_guests(self, showing: Convention) -> List<Guest> {
+  bodies = List.filled_by(@guests.size, i => @body_of(i))
   neighbors = Neighbors(bodies)
+  coordinator = @coordinator()
   var steered = List<Guest>()
   for i, guest in @guests {
     session = session_for(@program, guest.ticket, @tick)
+    reaction = badge.reaction(guest.ticket.convention, showing)
     wanted = @errand(guest.ticket, @program[session], bodies[i].place)
       + neighbors.jostle(bodies, bodies[i])
+      + badge.response(bodies[i], reaction, coordinator)
     steered.push(Guest { ticket: guest.ticket, session, velocity: eased(guest.velocity, wanted) })
   }
 
@@ -87,3 +110,4 @@ fn Crowd.errand(self, ticket: Ticket, session: Session, place: Vector) -> Vector
 }
 
 fn eased(velocity: Vector, wanted: Vector) -> Vector { velocity + (wanted - velocity) * agility }
+fn step_at(velocity: Vector) -> Step { (velocity * tick_seconds).to_step() }

@@ -1,5 +1,5 @@
 import ./hotel { Venue }
-import ./schedule { Activity, Convention }
+import ./schedule { Activity }
 
 fn session(convention: Convention, start_second: u16, activity: Activity, venue: Venue) -> Session {
   Session { convention, track: 0, start_second, activity, venue, title: "" }
@@ -15,8 +15,13 @@ const swap: List<Session> = [
 
 const out_of_the_way = Vector(22.0, 23.0)
 
-fn run(edit crowd: Crowd, seconds: Int) {
-  for _ in 0..seconds * ticks_per_second { crowd.advance() }
+fn run(
+  edit crowd: Crowd,
+  seconds: Int,
+  showing: Convention = :beekeepers,
+  heading: Vector = Vector {},
+) {
+  for _ in 0..seconds * ticks_per_second { crowd.advance(showing, heading) }
 }
 
 test "two crowds get past each other in a doorway, and everyone reaches their own session" {
@@ -35,4 +40,57 @@ test "a partition from wall to wall holds back a whole crowd" {
   var crowd = Crowd(swap, hotel.fixed_walls + [barrier], out_of_the_way)
   run(edit crowd, 22)
   expect crowd.floor.guests.all(place => place.x < 16_850)
+}
+
+// One convention crosses the ballroom from corner to corner, and she stands in its way.
+fn in_a_stream_of(convention: Convention) -> Crowd {
+  program = [session(convention, 0, :mingle, :rose), session(convention, 15, :talk, :velvet)]
+  Crowd(program, hotel.fixed_walls, middle)
+}
+
+const middle = Vector(22.0, 13.0)
+
+fn nearest_guest(crowd: Crowd) -> F64 {
+  distances = crowd.floor.guests.map(place => Vector.of(place).distance_to(crowd.coordinator()))
+  distances.min() else panic("there are no guests")
+}
+
+test "a stream carries someone who wears its badge" {
+  convention = each(Convention.all)
+  var crowd = in_a_stream_of(convention)
+  run(edit crowd, 5, showing: convention)
+  expect crowd.current(convention).footing() == :riding
+  run(edit crowd, 3, showing: convention)
+  expect Venue.velvet.bay_has(crowd.coordinator())
+}
+
+test "a stream parts round a stranger, and never moves her" {
+  convention = each(Convention.all)
+  var crowd = in_a_stream_of(convention), closest = 99.0
+  for _ in 0..12 * ticks_per_second {
+    crowd.advance(convention.other(), Vector {})
+    closest = min(closest, nearest_guest(crowd))
+  }
+
+  expect crowd.coordinator() == middle
+  expect 0.5 < closest < badge.reach
+}
+
+test "a flip turns a current into a gap, and another turns it back" {
+  var crowd = in_a_stream_of(:magicians)
+  run(edit crowd, 4, showing: :magicians)
+  expect crowd.coordinator_velocity.length() > 3.0
+  run(edit crowd, 1, showing: :beekeepers)
+  expect crowd.coordinator_velocity.length() < 0.1 and nearest_guest(crowd) > 0.5
+  run(edit crowd, 1, showing: :magicians)
+  expect crowd.coordinator_velocity.length() > 3.0
+}
+
+test "a standing audience holds up a colleague, and lets a stranger through" {
+  audience = Crowd([session(:beekeepers, 0, :talk, :crystal)], hotel.fixed_walls, Vector(22.0, 5.8))
+  var colleague = copy audience, stranger = copy audience
+  run(edit colleague, 2, showing: :beekeepers, heading: Vector(0.0, -1.0))
+  run(edit stranger, 2, showing: :magicians, heading: Vector(0.0, -1.0))
+  expect colleague.coordinator().y > 4.3 and colleague.current(:beekeepers).footing() == :held_up
+  expect stranger.coordinator().y < 2.7
 }
