@@ -83,6 +83,13 @@ pub fn Crowd.advance(edit self, showing: Convention, heading: Vector) {
   @tick += 1
 }
 
+// The same change as a value, for claims to compare with.
+pub fn Crowd.advanced(self, showing: Convention, heading: Vector) -> Crowd {
+  var next = copy self
+  next.advance(showing, heading)
+  next
+}
+
 // The guests, once each has checked the schedule and chosen a velocity.
 fn Crowd.steered_guests(self, showing: Convention) -> List<Guest> {
   bodies = List.filled_by(@guests.size, i => @body_of(i))

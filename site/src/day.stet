@@ -1,0 +1,67 @@
+// One day's play: the crowd, the badge that's showing, and the microphones to reach.
+import ./crowd { Crowd }
+import ./floor { is_fair_move }
+import ./hotel
+import ./schedule { Convention, Session }
+import ./vector { Vector }
+import ./walls { Wall }
+
+// She can switch a microphone on from this many meters away.
+pub const arms_reach = 1.1
+
+// `program` is in order of starting time, and `start` is where the coordinator begins.
+pub data Plan { program: List<Session>, partitions: List<Wall>, start: Vector }
+
+pub type Outcome = reached(spare_ticks: Int) | missed
+
+// `outcomes` has one entry for each talk that's been settled, in the same order as `talks`.
+pub type Day {
+  pub readonly crowd: Crowd,
+  pub readonly showing: Convention,
+  pub readonly talks: List<Session>,
+  pub readonly outcomes: List<Outcome> = [],
+}
+  claim @outcomes.size <= @talks.size
+
+pub fn Day.new(plan: Plan) -> Day {
+  Day {
+    crowd: Crowd(plan.program, hotel.fixed_walls + plan.partitions, plan.start),
+    showing: :beekeepers,
+    talks: plan.program.filter(session => session.activity == :talk),
+  }
+}
+
+// The talk whose microphone she needs now.
+pub fn Day.next_talk(self) -> read Session? { @talks.get(@outcomes.size) }
+pub fn Day.is_over(self) -> Bool { @outcomes.size == @talks.size }
+
+pub fn Day.flip_badge(edit self) {
+  claim @showing != old @showing
+
+  // The crowd isn't told, so it can't remember a badge that she's no longer showing.
+  claim identical(@crowd, old @crowd)
+
+  @showing = @showing.other()
+}
+
+pub fn Day.advance(edit self, heading: Vector) {
+  claim is_fair_move(old @crowd.floor, @crowd.floor)
+  claim @showing == old @showing
+
+  // All that the crowd learns from the day is the badge that's showing now.
+  claim identical(@crowd, (old @crowd).advanced(@showing, heading))
+
+  @crowd.advance(@showing, heading)
+
+  talk = @next_talk() else return
+  is_there = @crowd.coordinator().distance_to(talk.venue.microphone()) <= arms_reach
+  if judge(talk.start_tick(), @crowd.tick, is_there) is some(outcome) { @outcomes.push(outcome) }
+}
+
+fn judge(start_tick: Int, tick: Int, is_there: Bool) -> Outcome? {
+  claim (result is some(:reached(_))) == (is_there and tick < start_tick)
+  claim (result is some(:missed)) == (tick >= start_tick)
+  claim if result is some(:reached(spare)) { spare > 0 and tick + spare == start_tick }
+
+  if tick >= start_tick { :missed } else if is_there { :reached(start_tick - tick) } else { none }
+}

@@ -1,0 +1,59 @@
+import ./hotel { Venue }
+
+const north = Vector(0.0, -1.0)
+
+fn talk(start_second: u16, venue: Venue) -> Session {
+  Session { convention: :magicians, track: 0, start_second, activity: :talk, venue, title: "" }
+}
+
+// She starts 3.4 meters, or two seconds' walk, from being in reach of the Crystal Stage's
+// microphone.
+fn day_with(talks: List<Session>) -> Day {
+  opening = Session { ..talk(0, :orchard), activity: :mingle }
+  Day(Plan { program: [opening] + talks, partitions: [], start: Vector(22.0, 6.5) })
+}
+
+fn run(edit day: Day, ticks: Int, heading: Vector) {
+  for _ in 0..ticks { day.advance(heading) }
+}
+
+test "reaching a microphone early settles it, and makes the next one hers" {
+  var day = day_with([talk(4, :crystal), talk(30, :opal)])
+  run(edit day, 70, north)
+
+  // Getting up to speed costs her four ticks.
+  expect day.outcomes is [:reached(55 | 56)]
+  expect day.next_talk()?.venue == :opal and not day.is_over()
+}
+
+test "a microphone is missed at the very tick that its talk starts" {
+  var day = day_with([talk(4, :crystal)])
+  run(edit day, 119, Vector {})
+  expect day.outcomes.is_empty()
+  run(edit day, 1, Vector {})
+  expect day.outcomes == [:missed] and day.is_over()
+  run(edit day, 90, north)
+  expect day.outcomes == [:missed]
+}
+
+test "a later talk's microphone can't be done out of turn" {
+  var day = day_with([talk(4, :opal), talk(30, :crystal)])
+  run(edit day, 80, north)
+  expect day.outcomes.is_empty()
+}
+
+test "the crowd is the same however many flips led to the badge that's showing" (
+  flips: List<Bool>,
+) {
+  program = [Session { ..talk(0, :crystal), activity: :mingle }]
+  var steady = Day(Plan { program, partitions: [], start: Vector(22.0, 5.0) })
+  var fidgety = copy steady
+  for is_flipped in flips[..min(flips.size, 10)] {
+    if is_flipped { steady.flip_badge() }
+    for _ in 0..(if is_flipped { 3 } else { 2 }) { fidgety.flip_badge() }
+    steady.advance(north)
+    fidgety.advance(north)
+  }
+
+  expect steady.crowd == fidgety.crowd
+}
