@@ -16,6 +16,11 @@ pub fn Wayfinder.new(walls: [Wall]) -> Wayfinder {
   Wayfinder { efforts: Venue.all.map(venue => efforts_to(cell_at(venue.microphone()), costs)) }
 }
 
+// Roughly how many meters there are to go.
+pub fn Wayfinder.effort(self, from: Vector, venue: Venue) -> F64 {
+  @efforts[Int(venue)][cell_at(from)]
+}
+
 // The direction to set off in, with a length of one.
 pub fn Wayfinder.heading(self, from: Vector, venue: Venue) -> Vector {
   if venue.bay_has(from) { return (venue.microphone() - from).with_length(1.0) }
