@@ -57,19 +57,19 @@ fn friday() -> Plan {
       (0, :mingle, :clover, "Veil fitting"),
       (20, :line, :garden, "Honey tasting"),
       (44, :talk, :opal, "Waggle Dance for Two"),
-      (70, :mingle, :velvet, "Mead hour"),
+      (66, :mingle, :velvet, "Mead hour"),
     ]),
     Track(:magicians, [
       (0, :line, :lounge, "Cloak check"),
       (30, :talk, :rose, "Is This Your Card?"),
-      (58, :line, :foyer, "Wand repair"),
+      (66, :line, :opal, "Wand repair"),
       (86, :talk, :mirror, "How to Leave a Party"),
     ]),
     Track(:magicians, [
       (0, :mingle, :mirror, "Close-up coffee"),
       (22, :line, :foyer, "Rabbit pickup"),
       (58, :talk, :clover, "Sawing: The Second Half"),
-      (82, :mingle, :opal, "Spirits"),
+      (82, :mingle, :rose, "Spirits"),
     ]),
   ]
   partitions = [
