@@ -2,6 +2,7 @@
 import ./badge { Current }
 import ./floor { Floor, is_fair_move }
 import ./formations
+import ./hotel { Venue }
 import ./schedule { Convention, Session, Ticket, ticks_per_second }
 import ./steering { Body, Neighbors }
 import ./vector { Vector }
@@ -15,6 +16,9 @@ const agility = 0.2
 
 // `session` is the position in the program of the session that the guest is heading for.
 pub data Guest { ticket: Ticket, session: Int, velocity: Vector = Vector {} }
+
+// Whether they're between sessions, and not just shuffling about at one.
+pub fn Guest.is_hurrying(self) -> Bool { @velocity.length() > steering.guest_pace * 0.6 }
 
 // A crowd keeps no record of her badge. It's shown one afresh at each tick.
 pub type Crowd {
@@ -56,6 +60,16 @@ fn session_for(program: [Session], ticket: Ticket, tick: Int) -> Int {
 pub fn Crowd.place_of(self, guest: Int) -> Vector { Vector.of(@floor.guests[guest]) }
 
 pub fn Crowd.coordinator(self) -> Vector { Vector.of(@floor.coordinator) }
+
+// The latest session at a venue that any guest is attending or heading for.
+pub fn Crowd.session_at(self, venue: Venue) -> read Session? {
+  var latest = -1
+  for guest in @guests {
+    if guest.session > latest and @program[guest.session].venue == venue { latest = guest.session }
+  }
+
+  @program.get(latest)
+}
 
 fn Crowd.body_of(self, guest: Int) -> Body {
   Body { place: @place_of(guest), velocity: @guests[guest].velocity }

@@ -1,4 +1,3 @@
-import ./hotel { Venue }
 import ./schedule { Activity }
 
 fn session(convention: Convention, start_second: u16, activity: Activity, venue: Venue) -> Session {
@@ -33,6 +32,13 @@ test "two crowds get past each other in a doorway, and everyone reaches their ow
   }
 
   expect (crowd.floor.inside, crowd.floor.outside) == (80, 80)
+}
+
+test "a venue belongs to the latest session that has called anyone to it" {
+  var crowd = Crowd(swap, hotel.fixed_walls, out_of_the_way)
+  expect crowd.session_at(:garden) == swap[0] and crowd.session_at(:opal) is none
+  run(edit crowd, 2)
+  expect crowd.session_at(:garden) == swap[3] and crowd.session_at(:opal) == swap[2]
 }
 
 test "a partition from wall to wall holds back a whole crowd" {
