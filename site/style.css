@@ -1,23 +1,116 @@
 @import "stet/look";
 
-@palette { color: #f0483e; gray: cool }
+@palette { color: #d9382f; gray: cool }
 
 :root {
   color-scheme: dark;
+  --font-heading: Georgia, "Liberation Serif", serif;
+  --font-sans: system-ui, "Liberation Sans", sans-serif;
+  --night: #0a161c;
+  --raised: #13262f;
+  --cream: #f3ead6;
 }
 
 body {
-  background: #0a161c;
+  background: var(--night);
+  color: var(--cream);
 }
+
+/* src/paint/brush.stet has these two colors as well. */
+.beekeepers { --convention: #ffc233 }
+.magicians { --convention: #b98cff }
+:is(b, span):is(.beekeepers, .magicians) { color: var(--convention) }
+
+main {
+  display: grid;
+  grid-template-columns: 19.5rem 1fr;
+  height: 100dvh;
+}
+
+.panel {
+  display: flex;
+  flex-direction: column;
+  justify-content: safe center;
+  gap: 1rem;
+  padding: 1rem 0.75rem 1rem 1.5rem;
+  overflow: hidden auto;
+}
+
+.panel > * { flex: none }
+.panel :is(h1, h2, p, ul, ol, dl, dd) { margin: 0 }
 
 .stage {
   container-type: size;
   display: grid;
   place-items: center;
-  height: 100dvh;
+  margin: 0.5rem;
 }
 
 canvas {
   width: min(100cqw, 100cqh * 44 / 26);
-  aspect-ratio: 44 / 26;
+  height: min(100cqh, 100cqw * 26 / 44);
+}
+
+@container (orientation: portrait) {
+  canvas {
+    width: min(100cqw, 100cqh * 26 / 44);
+    height: min(100cqh, 100cqw * 44 / 26);
+  }
+}
+
+.is-playing { user-select: none }
+.is-playing canvas { cursor: crosshair; touch-action: none }
+
+/* The briefing */
+
+.is-briefing h1 { font-size: 2.4rem; line-height: 1.05 }
+.is-briefing h1 span { display: block }
+
+.instructions { display: grid; gap: 0.6rem; padding: 0; font-size: 0.85rem }
+.instructions li { display: grid; grid-template-columns: 1.75rem 1fr; margin: 0 }
+.instructions svg { margin-top: 0.15rem; color: #c79a5b; font-size: 1.1rem }
+
+.day-picker {
+  display: grid;
+  gap: 0.75rem;
+  padding: 0.25rem 0.9rem 0.9rem;
+  border-radius: 0.75rem;
+  background: var(--raised);
+  font-size: 0.85rem;
+}
+
+.day-picker [role="tabpanel"] { display: grid; gap: 0.2rem; margin: 0; padding: 0 }
+.day-picker h2 { font-size: 1.2rem }
+.panel button.primary { min-height: 2.75rem; font-size: 1rem }
+
+/* The desk */
+
+.clock { display: flex; align-items: center }
+.clock h1 { flex: 1; font-size: 1.35rem; white-space: nowrap }
+.clock time { font-weight: normal; font-variant-numeric: lining-nums tabular-nums }
+
+.lanyard { display: block; width: 100%; padding: 0; perspective: 40rem; touch-action: none }
+
+.name-tag {
+  display: grid;
+  grid-template-columns: auto 1fr;
+  align-items: center;
+  column-gap: 1rem;
+  padding: 0.7rem 1.1rem;
+  border-radius: 0.75rem;
+  background: var(--convention);
+  color: #1d1407;
+  text-align: left;
+}
+
+.name-tag svg { grid-row: span 3; width: 2.75rem; height: 2.75rem }
+.name-tag small { color: inherit }
+.name-tag strong { font: bold 1.9rem / 1.15 var(--font-heading) }
+
+@media (prefers-reduced-motion: no-preference) {
+  .name-tag { animation: turn-over 180ms ease-out }
+}
+
+@keyframes turn-over {
+  from { transform: rotateX(80deg) }
 }

@@ -1,5 +1,56 @@
+import widgets/dialog
+import widgets/shortcuts { Command }
+import ./briefing { Briefing }
+import ./controls
+import ./desk { Desk }
+import ./game
 import ./stage { Stage }
 
+type Shortcut = flip | pause
+
+const commands: List<Command<Shortcut>> = [
+  Command { id: Shortcut.flip, label: "Flip your badge", keys: "space" },
+  Command { id: Shortcut.pause, label: "Pause or resume", keys: "escape" },
+]
+
+var listener = shortcuts.Listener()
+
+fn press_key(event: KeyEvent) {
+  if game.phase != :playing { return }
+  match @listener.press(event, commands) {
+    none => controls.press_key(event)
+    some(_) if event.repeat => return
+    some(:flip) => game.flip_badge()
+    some(:pause) => game.pause()
+  }
+}
+
 view Page() {
-  <main><div class="stage"><Stage/></div></main>
+  <main
+    class="dark is-{game.phase.name}"
+    on.keydown={press_key(event)}
+    on.keyup={controls.release_key(event)}
+  >
+    <div class="panel">
+      match game.phase {
+        :briefing => <Briefing/>
+        :playing | :paused => <Desk/>
+      }
+    </div>
+    <div class="stage"><Stage/></div>
+    if game.phase == :paused { <PauseDialog/> }
+  </main>
+}
+
+view PauseDialog() {
+  <dialog.Dialog aria-label="Paused" on.close={game.resume()}>
+    <h2>"Paused"</h2>
+    <p>"Walk with the arrow keys or WASD, or press where you want to go."</p>
+    <shortcuts.Sheet commands={commands}/>
+    <footer>
+      <button class="ghost" on.click={game.brief(game.weekday)}>"Choose a day"</button>
+      <button on.click={game.start()}>"Start over"</button>
+      <button class="primary" autofocus on.click={game.resume()}>"Resume"</button>
+    </footer>
+  </dialog.Dialog>
 }

@@ -1,19 +1,84 @@
 // The state of the game, and the clock that drives it.
+import ./controls
 import ./day { Day }
 import ./playback { Playback }
+import ./schedule { ticks_per_second }
 import ./understudy
 import ./weekend { Weekday }
 
+// The demonstration skips this far into the day, to where the streams are in full flow.
+const demonstration_start = 6 * ticks_per_second
+
+pub type Phase = briefing | playing | paused
+
+pub var phase = Phase.briefing
 pub var weekday = Weekday.friday
-pub var scene = Playback(Day(Weekday.friday.plan()))
+pub var scene = demonstration(:friday)
+
+pub live showing = @scene.day.showing
+
+fn demonstration(of: Weekday) -> Playback {
+  var today = Day(of.plan())
+  for _ in 0..demonstration_start { understudy.play_tick(edit today) }
+  Playback(today)
+}
+
+pub fn brief(chosen: Weekday) {
+  @weekday = chosen
+  @scene = demonstration(chosen)
+  enter(:briefing)
+}
+
+pub fn start() {
+  @scene = Playback(Day(@weekday.plan()))
+  enter(:playing)
+}
+
+pub fn pause() {
+  if @phase == :playing { enter(:paused) }
+}
+
+pub fn resume() {
+  if @phase == :paused { enter(:playing) }
+}
+
+fn enter(next: Phase) {
+  @phase = next
+
+  // A key that's let go in another window, or in a dialog, would never be reported.
+  controls.release_all()
+}
+
+pub fn flip_badge() {
+  if @phase == :playing { @scene.flip_badge() }
+}
 
 task keep_time {
+  run while @phase is :briefing | :playing
+
   var last_frame = await Window.next_frame()
   loop {
     now = await Window.next_frame()
 
     // A machine that stalls slows the game down, and doesn't skip ahead.
-    @scene.run(min(now - last_frame, 250.0) / 1000.0, understudy.play_tick)
+    seconds = min(now - last_frame, 250.0) / 1000.0
     last_frame = now
+    if @phase == :playing { play(seconds) } else { demonstrate(seconds) }
+  }
+}
+
+fn play(seconds: F64) {
+  @scene.run(seconds, (edit today) => today.advance(controls.steer_from(today.crowd.coordinator())))
+}
+
+fn demonstrate(seconds: F64) {
+  @scene.run(seconds, understudy.play_tick)
+  if @scene.day.is_over() { @scene = demonstration(@weekday) }
+}
+
+task pause_when_away {
+  loop {
+    await Window.wait_for(["blur", "visibilitychange"])
+    pause()
   }
 }

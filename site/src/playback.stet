@@ -20,6 +20,8 @@ pub fn Playback.run(edit self, seconds: F64, play_tick: fn(edit Day)) {
   }
 }
 
+pub fn Playback.flip_badge(edit self) { @day.flip_badge() }
+
 pub fn Playback.seconds(self) -> F64 { (F64(@day.crowd.tick) + @blend) / F64(ticks_per_second) }
 
 pub fn Playback.guest(self, index: Int) -> Vector {

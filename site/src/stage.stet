@@ -1,14 +1,18 @@
 // The canvas that the game is played on.
 import browser
+import ./controls
 import ./game
 import ./paint/ballroom { Painter }
 import ./paint/brush { sharpen }
+
+const right_button = 2
 
 fn keep_painting(canvas: HTMLCanvasElement) {
   _ = sharpen(canvas)
   var painter = Painter(canvas, game.scene.day.crowd.floor.walls)
   loop {
     if sharpen(canvas) { painter = Painter(canvas, game.scene.day.crowd.floor.walls) }
+    controls.set_turned(canvas.height > canvas.width)
     painter.paint(game.scene)
     _ = await Window.next_frame()
   }
@@ -20,5 +24,11 @@ pub view Stage() {
     role="img"
     aria-label="The ballroom"
     on.mount={await keep_painting(element)}
+    on.pointerdown={if game.phase == :playing { controls.press_pointer(event) }}
+    on.pointermove={controls.move_pointer(event)}
+    on.pointerup={controls.release_pointer(event)}
+    on.pointercancel={controls.release_all()}
+    on.mousedown={if event.button == right_button { game.flip_badge() }}
+    on.contextmenu={event.prevent_default()}
   ></canvas>
 }

@@ -1,4 +1,4 @@
-// A simple player, who shows how it's done behind the opening card. The tests also use her to show
+// A simple player, who shows how it's done on the opening screen. The tests also use her to show
 // that each day can be won.
 import ./badge { own_pace }
 import ./crowd { Crowd }

@@ -10,6 +10,7 @@ pub fn Vector.at_angle(angle: F64) -> Vector { Vector(angle.cos(), angle.sin()) 
 pub fn Vector.length(self) -> F64 { (@x * @x + @y * @y).sqrt() }
 pub fn Vector.distance_to(self, other: Vector) -> F64 { (other - self).length() }
 pub fn Vector.dot(self, other: Vector) -> F64 { @x * other.x + @y * other.y }
+pub fn Vector.swapped(self) -> Vector { Vector(@y, @x) }
 
 // The direction to the right of someone who's facing this way.
 pub fn Vector.rightward(self) -> Vector { Vector(-@y, @x) }

@@ -46,7 +46,7 @@ pub fn sharpen(canvas: HTMLCanvasElement) -> Bool {
 }
 
 pub fn Brush.pixel(self, place: Vector) -> Vector {
-  (if @is_turned { Vector(place.y, place.x) } else { place }) * @scale
+  (if @is_turned { place.swapped() } else { place }) * @scale
 }
 
 // From now on the pen draws flat on the floor, in meters.

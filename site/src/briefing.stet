@@ -1,0 +1,62 @@
+// The opening panel, which explains the game and offers the three days.
+import icons { Icon }
+import widgets/shortcuts { KeyCaps }
+import widgets/tabs
+import ./game
+import ./weekend { Weekday }
+
+pub view Briefing() {
+  <h1>
+    <span class="beekeepers">"Two Badges,"</span> " " <span class="magicians">"One Ballroom"</span>
+  </h1>
+  <p>
+    "The " <b class="beekeepers">"beekeepers"</b> " and the " <b class="magicians">"magicians"</b>
+    " have booked the same room. You're the coordinator, in red. "
+    "Reach every microphone before its talk starts."
+  </p>
+  <Instructions/>
+  <DayPicker/>
+}
+
+view Instructions() {
+  <ul class="instructions">
+    <li>
+      <Icon name={icons.footprints}/>
+      <span><b>"Walk"</b> " with the arrow keys, or press where you want to go. You're slow."</span>
+    </li>
+    <li>
+      <Icon name={icons.wind}/>
+      <span><b>"Ride"</b> " a stream. People sweep along anyone who wears their badge."</span>
+    </li>
+    <li>
+      <Icon name={icons.refresh_cw}/>
+      <span>
+        <b>"Flip"</b> " your badge with " <KeyCaps keys="space"/>
+        " or by tapping it, and the same people step aside."
+      </span>
+    </li>
+  </ul>
+}
+
+view DayPicker() {
+  live guests = game.scene.day.crowd.guests.size
+  live microphones = game.scene.day.talks.size
+
+  <div class="day-picker">
+    <tabs.Tabs
+      id="days"
+      aria-label="Day"
+      items={Weekday.all}
+      selected={game.weekday}
+      on.select={game.brief(value)}
+    >
+      view label(weekday) { {weekday.label} }
+    </tabs.Tabs>
+    <tabs.Panel id="days">
+      <h2>{game.weekday.motto}</h2>
+      <p class="facts">"{@guests} guests, {@microphones} microphones"</p>
+      <p class="muted">{game.weekday.hint}</p>
+    </tabs.Panel>
+    <button class="primary" autofocus on.click={game.start()}>"Open the doors"</button>
+  </div>
+}

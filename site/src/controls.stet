@@ -1,0 +1,73 @@
+// Which way the player is asking the coordinator to walk.
+import ./hotel
+import ./vector { Vector }
+
+// She counts as having arrived this many meters from where the player pointed.
+const near_enough = 0.3
+
+// Keys go by their place on the keyboard, so WASD works on any layout and with Caps Lock on.
+table direction_of(code: Str) -> Vector? {
+  "ArrowLeft" or "KeyA"  => Vector(-1.0, 0.0)
+  "ArrowRight" or "KeyD" => Vector(1.0, 0.0)
+  "ArrowUp" or "KeyW"    => Vector(0.0, -1.0)
+  "ArrowDown" or "KeyS"  => Vector(0.0, 1.0)
+  else                   => none
+}
+
+var held_keys = Set<Text>()
+var dragging_pointer: Int? = none
+var is_turned = false
+pub var destination: Vector? = none
+
+// On a tall screen the hotel is drawn with its axes swapped, so input has to be swapped back.
+pub fn set_turned(turned: Bool) { @is_turned = turned }
+
+fn in_hotel(on_screen: Vector) -> Vector {
+  if @is_turned { on_screen.swapped() } else { on_screen }
+}
+
+pub fn press_key(event: KeyEvent) {
+  if direction_of(event.code) is none or event.ctrl or event.meta or event.alt { return }
+  event.prevent_default()
+  @held_keys.add(event.code)
+  @destination = none
+}
+
+pub fn release_key(event: KeyEvent) { @held_keys.swap_remove(event.code) }
+
+pub fn press_pointer(event: PointerEvent) {
+  if event.button != 0 { return }
+  @dragging_pointer = event.id
+  move_pointer(event)
+}
+
+pub fn move_pointer(event: PointerEvent) {
+  if @dragging_pointer != event.id { return }
+  @destination = in_hotel(Vector(event.x, event.y)) * (hotel.width / max(event.width, event.height))
+}
+
+pub fn release_pointer(event: PointerEvent) {
+  if @dragging_pointer == event.id { @dragging_pointer = none }
+}
+
+pub fn release_all() {
+  @held_keys = Set<Text>()
+  @dragging_pointer = none
+  @destination = none
+}
+
+// Once she has arrived, the destination is forgotten, so that she doesn't fight a stream to get
+// back.
+pub fn steer_from(place: Vector) -> Vector {
+  if @destination is some(goal) {
+    if goal.distance_to(place) > near_enough { return (goal - place).with_length(1.0) }
+    if @dragging_pointer is none { @destination = none }
+  }
+
+  var heading = Vector {}
+  for code in @held_keys {
+    if direction_of(code) is some(direction) { heading += direction }
+  }
+
+  in_hotel(heading).with_length(1.0)
+}

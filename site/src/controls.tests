@@ -1,0 +1,87 @@
+// On Friday she starts at (12, 13), and no stream reaches her in the first two and a half seconds.
+import test_tabs { css, role, wait }
+import ./helpers { badge_text, is_coordinator_at, on_canvas, point_at, send_to, start_day }
+
+with test_tabs
+
+test "she walks while a key is held, and stops when it's let go" {
+  key = each("right", "d")
+  tab = start_day()
+  expect is_coordinator_at(tab, 12.0, 13.0)
+  tab.key_down(key)
+  wait(1s)
+  tab.key_up(key)
+  wait(1s)
+  expect is_coordinator_at(tab, 13.7, 13.0) and not is_coordinator_at(tab, 12.0, 13.0)
+}
+
+test "she walks to where the player pressed, and ignores a pointer that only passes over" {
+  tab = start_day()
+  send_to(tab, 13.5, 14.0)
+  point_at(tab, 3.0, 3.0)
+  wait(2s)
+  expect is_coordinator_at(tab, 13.5, 14.0)
+}
+
+test "an interrupted touch stops her" {
+  tab = start_day()
+  (x, y) = on_canvas(tab, 30.0, 13.0)
+  tab.finger_down(css("canvas"), x, y)
+  wait(1s)
+  tab.cancel_touch()
+  wait(1s)
+  expect is_coordinator_at(tab, 13.7, 13.0)
+}
+
+test "a second finger flips the badge while the first goes on steering" {
+  tab = start_day()
+  (x, y) = on_canvas(tab, 30.0, 13.0)
+  tab.finger_down(css("canvas"), x, y)
+  tab.finger_down(css(".lanyard"), 100.0, 40.0, finger: 2)
+  tab.finger_up(finger: 2)
+  wait(2s)
+  expect badge_text(tab) == "Magician" and is_coordinator_at(tab, 15.1, 13.0)
+}
+
+test "each way of flipping the badge flips it just once" {
+  tab = start_day()
+  expect badge_text(tab) == "Beekeeper"
+  tab.key_down("space")
+  tab.key_repeat("space")
+  tab.key_up("space")
+  expect badge_text(tab) == "Magician"
+  tab.click(css(".lanyard"))
+  expect badge_text(tab) == "Beekeeper"
+  tab.tap(css(".lanyard"))
+  expect badge_text(tab) == "Magician"
+  tab.press_in(css(".lanyard"), "enter")
+  expect badge_text(tab) == "Beekeeper"
+  tab.right_click(css("canvas"))
+  expect badge_text(tab) == "Magician"
+}
+
+test "a pause stops the clock, and lets go of the keys" {
+  tab = start_day()
+  wait(1200ms)
+  tab.key_down("right")
+  tab.press("escape")
+  wait(5s)
+  expect tab.texts(css(".clock time")) == ["8:05 am"]
+  tab.press("escape")
+  wait(1200ms)
+  expect tab.texts(css(".clock time")) == ["8:10 am"] and is_coordinator_at(tab, 12.0, 13.0)
+}
+
+test "leaving the tab pauses the game, and Start over begins afresh" {
+  tab = start_day()
+  tab.press("space")
+  send_to(tab, 30.0, 13.0)
+  wait(2s)
+  tab.hide()
+  tab.show()
+  expect tab.is_visible(role(:dialog, "Paused"))
+  tab.click("Start over")
+  wait(800ms)
+  expect tab.texts(css(".clock time")) == ["8:00 am"] and badge_text(tab) == "Beekeeper"
+  expect is_coordinator_at(tab, 12.0, 13.0)
+}

@@ -1,0 +1,46 @@
+import test_tabs { BrowserTab, TestColor, css, open_tab, wait }
+import ./hotel
+
+// Few frames make a long game quick to test, and the rules don't depend on how many there are.
+pub fn start_day(label: Str = "Friday") -> BrowserTab {
+  tab = open_tab("/")
+  tab.set_frame_rate(10)
+  tab.click(label)
+  tab.click("Open the doors")
+  wait(100ms)
+  tab
+}
+
+// Where a place in the hotel is on the canvas, in pixels.
+pub fn on_canvas(tab: BrowserTab, x: F64, y: F64) -> (F64, F64) {
+  box = tab.bounding_box(css("canvas"))
+  scale = max(box.width, box.height) / hotel.width
+  if box.width > box.height { (x * scale, y * scale) } else { (y * scale, x * scale) }
+}
+
+pub fn color_at(tab: BrowserTab, x: F64, y: F64) -> TestColor {
+  (left, top) = on_canvas(tab, x, y)
+  tab.color_at(css("canvas"), left, top)
+}
+
+pub fn point_at(tab: BrowserTab, x: F64, y: F64) {
+  (left, top) = on_canvas(tab, x, y)
+  tab.point_at(css("canvas"), left, top)
+}
+
+pub fn send_to(tab: BrowserTab, x: F64, y: F64) {
+  point_at(tab, x, y)
+  tab.pointer_down()
+  tab.pointer_up()
+}
+
+// Looks for her red jacket, within about half a meter of a place.
+pub fn is_coordinator_at(tab: BrowserTab, x: F64, y: F64) -> Bool {
+  (left, top) = on_canvas(tab, x, y)
+  [-5.0, 0.0, 5.0].any(across => [-12.0, -7.0, -3.0].any(down => {
+    color = tab.color_at(css("canvas"), left + across, top + down)
+    color.r > 200 and color.g < 100 and color.b < 100
+  }))
+}
+
+pub fn badge_text(tab: BrowserTab) -> Text { tab.texts(css(".name-tag strong")).join("") }
