@@ -11,7 +11,7 @@
   --cream: #f3ead6;
 }
 
-body {
+body, main {
   background: var(--night);
   color: var(--cream);
 }
@@ -57,6 +57,9 @@ canvas {
     height: min(100cqh, 100cqw * 44 / 26);
   }
 }
+
+/* The run sheet's height changes, and the badge mustn't move under a finger. */
+:is(.is-playing, .is-paused) .panel { justify-content: start; padding-top: max(1rem, 50dvh - 18rem) }
 
 .is-playing { user-select: none }
 .is-playing canvas { cursor: crosshair; touch-action: none }
@@ -113,4 +116,51 @@ canvas {
 
 @keyframes turn-over {
   from { transform: rotateX(80deg) }
+}
+
+.coach { font-size: 0.85rem; text-align: center; white-space: nowrap }
+.coach.riding, .reached .result { color: #6ee7a0 }
+.coach:is(.swept_away, .held_up), .missed .result { color: #ff8d82 }
+
+.head-count { display: grid; grid-template-columns: repeat(3, 1fr); text-align: center }
+.head-count div { display: flex; flex-direction: column-reverse; position: relative }
+.head-count div + div::before { content: "+"; position: absolute; top: 0.3rem; left: -0.3rem }
+.head-count div:last-child::before { content: "=" }
+.head-count dt { margin: 0; color: var(--muted-foreground); font-size: 0.75rem }
+.head-count dd { font-size: 1.3rem; font-weight: bold; font-variant-numeric: tabular-nums }
+
+/* The run sheet */
+
+.run-sheet { padding: 0; font-size: 0.85rem }
+
+.run-sheet li {
+  display: grid;
+  grid-template-columns: auto 1fr auto;
+  align-items: center;
+  gap: 0.5rem;
+  margin: 0;
+  padding: 0.25rem 0.5rem;
+  border-radius: 0.5rem;
+  color: var(--muted-foreground);
+  line-height: 1.3;
+}
+
+.run-sheet li.next {
+  padding-block: 0.5rem;
+  background: var(--raised);
+  box-shadow: inset 0 0 0 1px var(--convention);
+  color: var(--cream);
+}
+
+.run-sheet li:not(.next) small { display: none }
+.run-sheet .result { font-weight: bold; font-variant-numeric: tabular-nums; white-space: nowrap }
+.run-sheet .next .result { font-size: 1.1rem }
+
+.run-sheet .order {
+  width: 1.35rem;
+  border-radius: 50%;
+  background: var(--convention);
+  color: var(--night);
+  font: bold 0.75rem / 1.35rem var(--font-sans);
+  text-align: center;
 }

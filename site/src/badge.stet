@@ -76,14 +76,13 @@ pub fn Current.carry(self, heading: Vector) -> Vector {
 
 fn Current.chatter(self) -> F64 { @grip * max(1.0 - @flow.length() / (guest_pace * 0.6), 0.0) }
 
-pub type Footing = walking | riding | held_up
+pub type Footing = walking | riding | swept_away | held_up
 
-pub fn Current.footing(self) -> Footing {
+// `onward` is the way that she needs to go.
+pub fn Current.footing(self, onward: Vector) -> Footing {
   if @flow.length() * @grip > own_pace {
-    :riding
-  } else if @chatter() > 0.4 {
-    :held_up
-  } else {
-    :walking
+    return if @flow.dot(onward) > 0.0 { :riding } else { :swept_away }
   }
+
+  if @chatter() > 0.4 { :held_up } else { :walking }
 }

@@ -40,7 +40,6 @@ view Instructions() {
 
 view DayPicker() {
   live guests = game.scene.day.crowd.guests.size
-  live microphones = game.scene.day.talks.size
 
   <div class="day-picker">
     <tabs.Tabs
@@ -54,7 +53,7 @@ view DayPicker() {
     </tabs.Tabs>
     <tabs.Panel id="days">
       <h2>{game.weekday.motto}</h2>
-      <p class="facts">"{@guests} guests, {@microphones} microphones"</p>
+      <p class="facts">"{@guests} guests, {game.talks.size} microphones"</p>
       <p class="muted">{game.weekday.hint}</p>
     </tabs.Panel>
     <button class="primary" autofocus on.click={game.start()}>"Open the doors"</button>

@@ -65,7 +65,8 @@ test "a stream carries someone who wears its badge" {
   convention = each(Convention.all)
   var crowd = in_a_stream_of(convention)
   run(edit crowd, 5, showing: convention)
-  expect crowd.current(convention).footing() == :riding
+  expect crowd.current(convention).footing(Vector(1.0, 1.0)) == :riding
+  expect crowd.current(convention).footing(Vector(-1.0, -1.0)) == :swept_away
   run(edit crowd, 3, showing: convention)
   expect Venue.velvet.bay_has(crowd.coordinator())
 }
@@ -97,6 +98,7 @@ test "a standing audience holds up a colleague, and lets a stranger through" {
   var colleague = copy audience, stranger = copy audience
   run(edit colleague, 2, showing: :beekeepers, heading: Vector(0.0, -1.0))
   run(edit stranger, 2, showing: :magicians, heading: Vector(0.0, -1.0))
-  expect colleague.coordinator().y > 4.3 and colleague.current(:beekeepers).footing() == :held_up
+  expect colleague.coordinator().y > 4.3
+    and colleague.current(:beekeepers).footing(Vector(0.0, -1.0)) == :held_up
   expect stranger.coordinator().y < 2.7
 }

@@ -1,8 +1,9 @@
 // One day's play: the crowd, the badge that's showing, and the microphones to reach.
+import ./badge { Footing }
 import ./crowd { Crowd }
 import ./floor { is_fair_move }
-import ./hotel
-import ./schedule { Convention, Session }
+import ./hotel { Venue }
+import ./schedule { Convention, Session, ticks_per_second }
 import ./vector { Vector }
 import ./walls { Wall }
 
@@ -13,6 +14,10 @@ pub const arms_reach = 1.1
 pub data Plan { program: List<Session>, partitions: List<Wall>, start: Vector }
 
 pub type Outcome = reached(spare_ticks: Int) | missed
+
+pub fn Outcome.spare_ticks(self) -> Int {
+  if self is :reached(ticks) { ticks } else { 0 }
+}
 
 // `outcomes` has one entry for each talk that's been settled, in the same order as `talks`.
 pub type Day {
@@ -34,6 +39,26 @@ pub fn Day.new(plan: Plan) -> Day {
 // The talk whose microphone she needs now.
 pub fn Day.next_talk(self) -> read Session? { @talks.get(@outcomes.size) }
 pub fn Day.is_over(self) -> Bool { @outcomes.size == @talks.size }
+
+// The countdown to the next talk, rounded up.
+pub fn Day.seconds_left(self) -> Int {
+  talk = @next_talk() else return 0
+  (talk.start_tick() - @crowd.tick).ceil_div(ticks_per_second)
+}
+
+pub fn Day.footing(self) -> Footing {
+  talk = @next_talk() else return :walking
+  @crowd.current(@showing).footing(@crowd.wayfinder.heading(@crowd.coordinator(), talk.venue))
+}
+
+pub data Settled { venue: Venue, outcome: Outcome, tick: Int }
+
+// The microphone that was most recently reached or missed.
+pub fn Day.latest(self) -> Settled? {
+  outcome = try @outcomes.last()
+  talk = @talks[@outcomes.size - 1]
+  Settled { venue: talk.venue, outcome, tick: talk.start_tick() - outcome.spare_ticks() }
+}
 
 pub fn Day.flip_badge(edit self) {
   claim @showing != old @showing

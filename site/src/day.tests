@@ -1,5 +1,3 @@
-import ./hotel { Venue }
-
 const north = Vector(0.0, -1.0)
 
 fn talk(start_second: u16, venue: Venue) -> Session {

@@ -1,6 +1,8 @@
 // The panel beside the ballroom during play.
 import icons { Icon }
+import ./badge { Footing }
 import ./game
+import ./run_sheet { RunSheet }
 import ./schedule { Convention, time_of_day }
 
 pub view Desk() {
@@ -13,6 +15,34 @@ pub view Desk() {
     </button>
   </header>
   <BadgeButton/>
+  <Coach/>
+  <RunSheet/>
+  <HeadCount/>
+}
+
+view Coach() {
+  live footing = game.scene.day.footing()
+
+  <p class="coach {@footing.name}">{advice(@footing)}</p>
+}
+
+table advice(footing: Footing) -> Str {
+  :walking    => "On foot. Find a stream going your way."
+  :riding     => "Riding! Keep walking to go faster."
+  :swept_away => "Wrong way! Flip to get out."
+  :held_up    => "Stuck in small talk. Flip to slip through."
+}
+
+view HeadCount() {
+  live inside = game.scene.day.crowd.floor.inside
+  live outside = game.scene.day.crowd.floor.outside
+  live listed = game.scene.day.crowd.guests.size
+
+  <dl class="head-count">
+    <div><dt>"In the ballroom"</dt><dd>"{@inside}"</dd></div>
+    <div><dt>"Outside"</dt><dd>"{@outside}"</dd></div>
+    <div><dt>"Guest list"</dt><dd>"{@listed}"</dd></div>
+  </dl>
 }
 
 // It flips as soon as it's pressed, since a second finger makes no click while the first is

@@ -16,6 +16,9 @@ pub var weekday = Weekday.friday
 pub var scene = demonstration(:friday)
 
 pub live showing = @scene.day.showing
+pub live talks = @scene.day.talks
+pub live outcomes = @scene.day.outcomes
+pub live seconds_left = @scene.day.seconds_left()
 
 fn demonstration(of: Weekday) -> Playback {
   var today = Day(of.plan())

@@ -1,4 +1,4 @@
-import test_tabs { BrowserTab, TestColor, css, open_tab, wait }
+import test_tabs { BrowserTab, TestColor, becomes_true, css, open_tab, wait }
 import ./hotel
 
 // Few frames make a long game quick to test, and the rules don't depend on how many there are.
@@ -44,3 +44,16 @@ pub fn is_coordinator_at(tab: BrowserTab, x: F64, y: F64) -> Bool {
 }
 
 pub fn badge_text(tab: BrowserTab) -> Text { tab.texts(css(".name-tag strong")).join("") }
+
+// Plays Friday's first leg as the instructions say: rides with the beekeepers to the Velvet Stage,
+// and then flips to get through them.
+pub fn reach_first_microphone(tab: BrowserTab) {
+  send_to(tab, 12.0, 11.0)
+  wait(3s)
+  send_to(tab, 30.0, 19.0)
+  wait(4s)
+  send_to(tab, 32.0, 24.0)
+  wait(2s)
+  tab.press("space")
+  expect becomes_true(6s, () => tab.count(css(".reached")) == 1)
+}

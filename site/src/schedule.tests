@@ -35,3 +35,4 @@ expect time_of_day(0) == "8:00 am"
 expect time_of_day(48 * 30 - 1) == "11:55 am"
 expect time_of_day(48 * 30) == "12:00 pm"
 expect time_of_day(61 * 30) == "1:05 pm"
+expect in_seconds(75) == "2.5 s"

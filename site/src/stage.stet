@@ -13,7 +13,7 @@ fn keep_painting(canvas: HTMLCanvasElement) {
   loop {
     if sharpen(canvas) { painter = Painter(canvas, game.scene.day.crowd.floor.walls) }
     controls.set_turned(canvas.height > canvas.width)
-    painter.paint(game.scene)
+    painter.paint(game.scene, controls.destination)
     _ = await Window.next_frame()
   }
 }

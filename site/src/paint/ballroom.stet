@@ -4,8 +4,10 @@ import ../crowd { Crowd }
 import ../hotel { Venue }
 import ../playback { Playback }
 import ../steering { guest_pace }
+import ../vector { Vector }
 import ../walls { Wall }
 import ./brush { Brush, blank_canvas, color_of }
+import ./cues
 import ./figures { Stamps }
 import ./scenery
 
@@ -19,13 +21,16 @@ pub fn Painter.new(canvas: HTMLCanvasElement, walls: [Wall]) -> Painter {
   Painter { brush, backdrop, stamps: Stamps(brush.scale) }
 }
 
-pub fn Painter.paint(self, scene: Playback) {
+pub fn Painter.paint(self, scene: Playback, destination: Vector?) {
   @brush.pen.reset_transform()
   @brush.pen.draw_image(@backdrop, 0, 0)
   for venue in Venue.all { sign(@brush, scene.day.crowd, venue) }
   currents(@brush, scene)
+  cues.paint_below(@brush, scene, destination)
   @guests(scene)
+  cues.paint_above(@brush, scene)
   coordinator(@brush, scene)
+  cues.paint_remark(@brush, scene)
 }
 
 // A venue's sign names the session that guests are attending or heading for there.

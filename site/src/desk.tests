@@ -1,0 +1,65 @@
+import test_tabs { BrowserTab, becomes_true, css, wait }
+import ./helpers { color_at, reach_first_microphone, send_to, start_day }
+
+with test_tabs
+
+fn results(tab: BrowserTab) -> List<Text> {
+  tab.texts(css(".result")).filter(text => not text.is_empty())
+}
+
+fn head_count(tab: BrowserTab) -> List<Int> {
+  tab.texts(css(".head-count dd")).filter_map(text => text.to_int())
+}
+
+test "the first talk counts down, and is missed at the time on the run sheet" {
+  tab = start_day()
+  tab.press("space")
+  wait(500ms)
+  expect tab.texts(css(".next")) == ["1 Plan Bee 9:20 am, Velvet Stage 16 s"]
+  wait(15s)
+  expect results(tab) == ["1 s"] and tab.texts(css(".clock time")) == ["9:15 am"]
+  wait(1s)
+  expect results(tab) == ["Missed", "14 s"] and tab.texts(css(".clock time")) == ["9:20 am"]
+  expect tab.texts(css(".next small")) == ["10:30 am, Rose Stage"]
+}
+
+test "a ride reaches the first microphone early, and the beacon moves on to the second" {
+  tab = start_day()
+
+  // These are on the east side of each microphone's ring.
+  honey = color_at(tab, 33.0, 24.0)
+  expect (honey.r, honey.g, honey.b) == (255, 194, 51) and color_at(tab, 13.0, 2.0).b < 200
+  reach_first_microphone(tab)
+  wait(100ms)
+  violet = color_at(tab, 13.0, 2.0)
+  expect (violet.r, violet.g, violet.b) == (185, 140, 255)
+
+  // The second talk starts 14 seconds after the first, so its countdown checks the time to spare.
+  [spare_text, left_text] = results(tab) else panic("two rows should have results")
+  spare = spare_text.cut(' ').0.to_float() else panic("not a number")
+  left = left_text.cut(' ').0.to_float() else panic("not a number")
+  expect spare > 3.0 and 13.6 < left - spare < 15.0
+}
+
+test "the head count follows the crowd, and always adds up to the guest list" {
+  tab = start_day(label: "Saturday")
+  expect head_count(tab) == [160, 240, 400]
+  for _ in 0..14 {
+    wait(1s)
+    counts = head_count(tab)
+    expect counts[0] + counts[1] == 400
+  }
+
+  // By now the first talk's 80 magicians have come in from the lounge, and nobody has gone out.
+  expect head_count(tab) == [240, 160, 400]
+}
+
+test "the coach says when she's riding, and when the audience has her" {
+  tab = start_day()
+  expect tab.has_text(css(".coach"), "On foot")
+  send_to(tab, 12.0, 11.0)
+  expect becomes_true(6s, () => tab.has_text(css(".coach"), "Riding"))
+  expect becomes_true(14s, () => tab.has_text(css(".coach"), "small talk"))
+  tab.press("space")
+  expect tab.has_text(css(".coach"), "On foot")
+}
