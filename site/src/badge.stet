@@ -76,11 +76,14 @@ pub fn Current.carry(self, heading: Vector) -> Vector {
 
 fn Current.chatter(self) -> F64 { @grip * max(1.0 - @flow.length() / (guest_pace * 0.6), 0.0) }
 
+// Whether it moves her faster than she could walk.
+pub fn Current.is_sweeping(self) -> Bool { @flow.length() * @grip > own_pace }
+
 pub type Footing = walking | riding | swept_away | held_up
 
 // `onward` is the way that she needs to go.
 pub fn Current.footing(self, onward: Vector) -> Footing {
-  if @flow.length() * @grip > own_pace {
+  if @is_sweeping() {
     return if @flow.dot(onward) > 0.0 { :riding } else { :swept_away }
   }
 

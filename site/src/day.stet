@@ -3,6 +3,7 @@ import ./badge { Footing }
 import ./crowd { Crowd }
 import ./floor { is_fair_move }
 import ./hotel { Venue }
+import ./journal { Journal, Span }
 import ./schedule { Convention, Session, ticks_per_second }
 import ./vector { Vector }
 import ./walls { Wall }
@@ -25,13 +26,17 @@ pub type Day {
   pub readonly showing: Convention,
   pub readonly talks: List<Session>,
   pub readonly outcomes: List<Outcome> = [],
+  pub readonly journal: Journal,
 }
   claim @outcomes.size <= @talks.size
 
 pub fn Day.new(plan: Plan) -> Day {
+  opening = Crowd(plan.program, hotel.fixed_walls + plan.partitions, plan.start)
+  showing = Convention.beekeepers
   Day {
-    crowd: Crowd(plan.program, hotel.fixed_walls + plan.partitions, plan.start),
-    showing: :beekeepers,
+    journal: Journal(opening, showing),
+    crowd: opening,
+    showing,
     talks: plan.program.filter(session => session.activity == :talk),
   }
 }
@@ -53,11 +58,20 @@ pub fn Day.footing(self) -> Footing {
 
 pub data Settled { venue: Venue, outcome: Outcome, tick: Int }
 
-// The microphone that was most recently reached or missed.
-pub fn Day.latest(self) -> Settled? {
-  outcome = try @outcomes.last()
-  talk = @talks[@outcomes.size - 1]
+// Where and when a microphone was reached or missed.
+pub fn Day.settled(self, index: Int) -> Settled {
+  (talk, outcome) = (@talks[index], @outcomes[index])
   Settled { venue: talk.venue, outcome, tick: talk.start_tick() - outcome.spare_ticks() }
+}
+
+pub fn Day.latest(self) -> Settled? {
+  if @outcomes.is_empty() { none } else { @settled(@outcomes.size - 1) }
+}
+
+// The time that she spent on her way to one microphone, or with no `leg`, to all of them.
+pub fn Day.span_of(self, leg: Int?) -> Span {
+  index = leg else return Span { first: 0, last: @latest()?.tick else 0 }
+  Span { first: if index == 0 { 0 } else { @settled(index - 1).tick }, last: @settled(index).tick }
 }
 
 pub fn Day.flip_badge(edit self) {
@@ -77,6 +91,7 @@ pub fn Day.advance(edit self, heading: Vector) {
   claim identical(@crowd, (old @crowd).advanced(@showing, heading))
 
   @crowd.advance(@showing, heading)
+  @journal.note(@crowd, @showing)
 
   talk = @next_talk() else return
   is_there = @crowd.coordinator().distance_to(talk.venue.microphone()) <= arms_reach

@@ -34,6 +34,15 @@ test "a microphone is missed at the very tick that its talk starts" {
   expect day.outcomes == [:missed]
 }
 
+test "a leg runs from when one microphone was settled to when the next was" {
+  var day = day_with([talk(4, :crystal), talk(6, :opal)])
+  run(edit day, 200, north)
+  reached_at = 120 - day.outcomes[0].spare_ticks()
+  expect day.span_of(0) == Span { first: 0, last: reached_at }
+  expect day.span_of(1) == Span { first: reached_at, last: 180 }
+  expect day.span_of(none) == Span { first: 0, last: 180 }
+}
+
 test "a later talk's microphone can't be done out of turn" {
   var day = day_with([talk(4, :opal), talk(30, :crystal)])
   run(edit day, 80, north)

@@ -1,0 +1,77 @@
+// A record of where everyone went, for the closing diagram.
+import ./crowd { Crowd }
+import ./schedule { Convention }
+import ./vector { Vector }
+import ./walls { Point }
+
+// The guests' places are noted this often, and hers at every tick.
+const ticks_per_census = 8
+
+// A guest who moves less than this many meters between two of those isn't going anywhere.
+const least_stride = 0.5
+
+pub data Footprint { place: Vector, showing: Convention, is_carried: Bool }
+
+// A part of the day, from one tick to another, including both.
+pub data Span { first: Int, last: Int }
+
+pub type Journal { route: List<Footprint> = [], censuses: List<List<Point>> = [] }
+
+pub fn Journal.new(crowd: Crowd, showing: Convention) -> Journal {
+  var journal = Journal {}
+  journal.note(crowd, showing)
+  journal
+}
+
+// Call this after every tick.
+pub fn Journal.note(edit self, crowd: Crowd, showing: Convention) {
+  is_carried = crowd.current(showing).is_sweeping()
+  @route.push(Footprint { place: crowd.coordinator(), showing, is_carried })
+  if crowd.tick % ticks_per_census == 0 { @censuses.push(crowd.floor.guests) }
+}
+
+pub fn Journal.route_in(self, span: Span) -> [Footprint] { @route[span.first..span.last + 1] }
+
+// The walks that one guest took, leaving out the time that they spent standing.
+pub fn Journal.walks_of(self, guest: Int, span: Span) -> List<List<Vector>> {
+  var walks = List<List<Vector>>(), was_walking = false
+  for census in span.first.ceil_div(ticks_per_census)..span.last / ticks_per_census {
+    from = Vector.of(@censuses[census][guest])
+    to = Vector.of(@censuses[census + 1][guest])
+    is_walking = from.distance_to(to) >= least_stride
+    if is_walking and not was_walking { walks.push([from]) }
+    if is_walking { walks[walks.size - 1].push(to) }
+    was_walking = is_walking
+  }
+
+  walks
+}
+
+pub data Totals { walked: F64 = 0.0, carried: F64 = 0.0, flips: Int = 0 }
+
+pub fn totals(route: [Footprint]) -> Totals {
+  var sums = Totals {}
+  for i in 1..route.size {
+    stride = route[i - 1].place.distance_to(route[i].place)
+    if route[i].is_carried { sums.carried += stride } else { sums.walked += stride }
+    if route[i].showing != route[i - 1].showing { sums.flips += 1 }
+  }
+
+  sums
+}
+
+// A part of her route between two flips. Each begins where the one before it ends.
+pub data Stretch { showing: Convention, places: List<Vector> }
+
+pub fn stretches(route: [Footprint]) -> List<Stretch> {
+  var found = List<Stretch>()
+  for i in 1..route.size {
+    if found.last()?.showing != route[i].showing {
+      found.push(Stretch { showing: route[i].showing, places: [route[i - 1].place] })
+    }
+
+    found[found.size - 1].places.push(route[i].place)
+  }
+
+  found
+}

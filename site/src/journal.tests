@@ -1,0 +1,31 @@
+import ./day { Day }
+import ./hotel { Venue }
+import ./weekend { Weekday }
+
+const sample = [
+  Footprint { place: Vector(0.0, 0.0), showing: :beekeepers, is_carried: false },
+  Footprint { place: Vector(1.0, 0.0), showing: :beekeepers, is_carried: false },
+  Footprint { place: Vector(4.0, 4.0), showing: :magicians, is_carried: true },
+  Footprint { place: Vector(4.0, 6.0), showing: :magicians, is_carried: false },
+]
+
+expect totals(sample) == Totals { walked: 3.0, carried: 5.0, flips: 1 }
+
+test "her route is cut at each flip, with no gap" {
+  expect stretches(sample) == [
+    Stretch { showing: :beekeepers, places: [Vector(0.0, 0.0), Vector(1.0, 0.0)] },
+    Stretch { showing: :magicians, places: [Vector(1.0, 0.0), Vector(4.0, 4.0), Vector(4.0, 6.0)] },
+  ]
+}
+
+test "a guest's walks run from one session to the next, and standing leaves none" {
+  var friday = Day(Weekday.friday.plan())
+  for _ in 0..420 { friday.advance(Vector {}) }
+  span = Span { first: 0, last: 420 }
+
+  // Guest 0 is the first to leave the garden, and guest 319 the last to leave the Mirror Stage.
+  places = friday.journal.walks_of(0, span).flat_map(walk => walk)
+  expect Venue.garden.bay_has(places[0]) and Venue.velvet.bay_has(places[places.size - 1])
+  expect friday.journal.walks_of(319, span).is_empty()
+  expect friday.journal.walks_of(0, Span { first: 390, last: 420 }).is_empty()
+}
