@@ -164,3 +164,42 @@ canvas {
   font: bold 0.75rem / 1.35rem var(--font-sans);
   text-align: center;
 }
+
+/* The closing diagram */
+
+.is-closing h1 { outline: none; font-size: 1.9rem; line-height: 1.1 }
+.panel .score { margin-top: 0.4rem }
+.choices { display: grid; gap: 0.5rem }
+
+.diagram {
+  display: grid;
+  grid-template: auto 1fr auto / minmax(0, 1fr);
+  align-self: center;
+  height: min(100%, (100vw - 22.5rem) * 26 / 44 + 8.5rem);
+  min-width: 0;
+  margin: 0;
+  padding: 0.5rem 1rem;
+}
+
+.diagram header { display: flex; align-items: center; gap: 0.5rem; margin-inline: 0.5rem }
+.diagram header > button { flex: none }
+.diagram [role="tablist"] { flex: 1; gap: 0; min-width: 0 }
+.diagram [role="tab"] { padding-inline: 0.9rem }
+.diagram .stage { padding: 0 }
+.diagram canvas { border-radius: 0.5rem }
+.diagram figcaption { margin: 0; font-size: 0.85rem; text-align: center }
+.distances { margin: 0 0 0.3rem; color: var(--cream) }
+
+.legend { display: flex; flex-wrap: wrap; justify-content: center; gap: 0.2rem 1.2rem; margin: 0; padding: 0 }
+.legend li { display: flex; align-items: center; gap: 0.4rem; margin: 0 }
+.legend i { width: 0.9rem; height: 0.9rem; border-radius: 1rem }
+.legend .key-route { width: 1.8rem; height: 0.3rem; background: linear-gradient(90deg, #ffc233 50%, #b98cff 0) }
+.legend .key-flip { width: 0.55rem; height: 0.55rem; background: white }
+.legend .key-reached { background: #17794a }
+.legend .key-missed { border: 2px solid #c22f26; background: white }
+
+.legend .key-flow {
+  width: 1.5rem;
+  border-radius: 0;
+  background: repeating-linear-gradient(var(--convention) 0 1px, transparent 0 3px);
+}

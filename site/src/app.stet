@@ -1,6 +1,7 @@
 import widgets/dialog
 import widgets/shortcuts { Command }
 import ./briefing { Briefing }
+import ./closing { Diagram, Summary }
 import ./controls
 import ./desk { Desk }
 import ./game
@@ -35,9 +36,10 @@ view Page() {
       match game.phase {
         :briefing => <Briefing/>
         :playing | :paused => <Desk/>
+        :closing => <Summary/>
       }
     </div>
-    <div class="stage"><Stage/></div>
+    if game.phase == :closing { <Diagram/> } else { <div class="stage"><Stage/></div> }
     if game.phase == :paused { <PauseDialog/> }
   </main>
 }

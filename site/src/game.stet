@@ -3,13 +3,17 @@ import ./controls
 import ./day { Day }
 import ./playback { Playback }
 import ./schedule { ticks_per_second }
+import ./score { Score }
 import ./understudy
 import ./weekend { Weekday }
 
 // The demonstration skips this far into the day, to where the streams are in full flow.
 const demonstration_start = 6 * ticks_per_second
 
-pub type Phase = briefing | playing | paused
+// The day runs on this long after its last microphone, so that the player sees how that went.
+const curtain_ticks = 2 * ticks_per_second
+
+pub type Phase = briefing | playing | paused | closing
 
 pub var phase = Phase.briefing
 pub var weekday = Weekday.friday
@@ -18,6 +22,7 @@ pub var scene = demonstration(:friday)
 pub live showing = @scene.day.showing
 pub live talks = @scene.day.talks
 pub live outcomes = @scene.day.outcomes
+pub live score = Score.of(@outcomes)
 pub live seconds_left = @scene.day.seconds_left()
 
 fn demonstration(of: Weekday) -> Playback {
@@ -72,11 +77,16 @@ task keep_time {
 
 fn play(seconds: F64) {
   @scene.run(seconds, (edit today) => today.advance(controls.steer_from(today.crowd.coordinator())))
+  if is_curtain_down(@scene.day) { enter(:closing) }
 }
 
 fn demonstrate(seconds: F64) {
   @scene.run(seconds, understudy.play_tick)
-  if @scene.day.is_over() { @scene = demonstration(@weekday) }
+  if is_curtain_down(@scene.day) { @scene = demonstration(@weekday) }
+}
+
+fn is_curtain_down(today: Day) -> Bool {
+  today.is_over() and today.crowd.tick >= today.span_of(none).last + curtain_ticks
 }
 
 task pause_when_away {

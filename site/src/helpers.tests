@@ -57,3 +57,35 @@ pub fn reach_first_microphone(tab: BrowserTab) {
   tab.press("space")
   expect becomes_true(6s, () => tab.count(css(".reached")) == 1)
 }
+
+// The rest of a winning Friday. Each row has a badge, a place to head for, and for how many
+// seconds.
+const winning_moves = [
+  ("Magician", 33.5, 16.5, 9), ("Magician", 16.0, 8.0, 4), ("Magician", 12.0, 2.0, 3),
+  ("Beekeeper", 11.0, 8.5, 7), ("Beekeeper", 29.0, 7.5, 3), ("Beekeeper", 32.0, 2.0, 4),
+  ("Magician", 33.0, 10.5, 7), ("Magician", 15.0, 19.0, 4), ("Magician", 12.0, 24.0, 3),
+  ("Beekeeper", 10.5, 15.5, 7), ("Beekeeper", 19.0, 7.0, 2), ("Beekeeper", 22.0, 2.0, 5),
+  ("Magician", 22.0, 24.0, 1),
+]
+
+pub fn win_friday(tab: BrowserTab) {
+  reach_first_microphone(tab)
+  tab.set_frame_rate(4)
+  for (badge, x, y, seconds) in winning_moves {
+    if badge_text(tab) != badge { tab.press("space") }
+    send_to(tab, x, y)
+    wait(1s * seconds)
+  }
+
+  wait_for_diagram(tab)
+}
+
+pub fn wait_for_diagram(tab: BrowserTab) {
+  tab.set_frame_rate(4)
+  for _ in 0..30 {
+    if tab.count(css(".diagram")) == 1 { return }
+    wait(5s)
+  }
+
+  panic("the day never ended")
+}

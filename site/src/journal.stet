@@ -10,6 +10,9 @@ const ticks_per_census = 8
 // A guest who moves less than this many meters between two of those isn't going anywhere.
 const least_stride = 0.5
 
+// A shorter walk than this is only someone moving up a line, or stepping aside.
+const fewest_strides = 5
+
 pub data Footprint { place: Vector, showing: Convention, is_carried: Bool }
 
 // A part of the day, from one tick to another, including both.
@@ -44,7 +47,7 @@ pub fn Journal.walks_of(self, guest: Int, span: Span) -> List<List<Vector>> {
     was_walking = is_walking
   }
 
-  walks
+  walks.filter(walk => walk.size > fewest_strides)
 }
 
 pub data Totals { walked: F64 = 0.0, carried: F64 = 0.0, flips: Int = 0 }

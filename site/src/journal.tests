@@ -23,7 +23,7 @@ test "a guest's walks run from one session to the next, and standing leaves none
   for _ in 0..420 { friday.advance(Vector {}) }
   span = Span { first: 0, last: 420 }
 
-  // Guest 0 is the first to leave the garden, and guest 319 the last to leave the Mirror Stage.
+  // Guest 0 is the first to leave the garden, and guest 319 the last to leave the Crystal Stage.
   places = friday.journal.walks_of(0, span).flat_map(walk => walk)
   expect Venue.garden.bay_has(places[0]) and Venue.velvet.bay_has(places[places.size - 1])
   expect friday.journal.walks_of(319, span).is_empty()

@@ -10,6 +10,8 @@ pub table Weekday | label: Str | motto: Str                   | hint: Str {
   sunday          | "Sunday"   | "The day tickets arrive"     | "Six streams circle the room, and most aren't yours."
 }
 
+pub fn Weekday.next(self) -> Weekday? { Weekday.all.get(Int(self) + 1) }
+
 pub fn Weekday.plan(self) -> Plan {
   match self {
     :friday => friday()
@@ -51,7 +53,7 @@ fn friday() -> Plan {
       (0, :mingle, :garden, "Morning buzz"),
       (16, :talk, :velvet, "Plan Bee"),
       (44, :mingle, :orchard, "Picnic"),
-      (72, :talk, :crystal, "Managing Up: Your Queen"),
+      (72, :talk, :crystal, "Managing Your Queen"),
     ]),
     Track(:beekeepers, [
       (0, :mingle, :clover, "Veil fitting"),
@@ -66,7 +68,7 @@ fn friday() -> Plan {
       (86, :talk, :mirror, "How to Leave a Party"),
     ]),
     Track(:magicians, [
-      (0, :mingle, :mirror, "Close-up coffee"),
+      (0, :mingle, :crystal, "Close-up coffee"),
       (22, :line, :foyer, "Rabbit pickup"),
       (58, :talk, :clover, "Sawing: The Second Half"),
       (82, :mingle, :rose, "Spirits"),

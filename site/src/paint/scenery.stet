@@ -19,6 +19,7 @@ pub fn paint(brush: Brush, walls: [Wall]) {
   tiles(brush)
   for venue in Venue.all { platform(brush, venue) }
   all_walls(brush, walls)
+  margin(brush, "#0a161c")
 }
 
 fn carpet(brush: Brush) {
@@ -89,11 +90,14 @@ fn all_walls(brush: Brush, walls: [Wall]) {
   }
 
   brush.pen.restore()
+}
 
+// Covers all but the inner edge of the outer walls, to leave room for the signs.
+pub fn margin(brush: Brush, color: Str) {
   brush.pen.line_join = :miter
   brush.pen.begin_path()
   brush.pen.rect(0, 0, hotel.width, hotel.height)
-  brush.stroke("#0a161c", 1.86)
+  brush.stroke(color, 1.86)
 }
 
 // Writes on the wall behind a venue.

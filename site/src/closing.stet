@@ -1,0 +1,106 @@
+// What's shown when the day is over.
+import browser
+import icons { Icon }
+import widgets/tabs
+import ./game
+import ./journal
+import ./paint/brush { Brush, blank_canvas, sharpen }
+import ./paint/diagram
+import ./run_sheet { RunSheet }
+import ./schedule { time_of_day }
+
+// The focus goes to the heading and not a button, so that one last flip can't dismiss the diagram.
+pub view Summary() {
+  live is_won = game.score.reached == game.talks.size
+
+  <hgroup>
+    <h1 tabindex="-1" autofocus>{headline(game.score.reached, game.talks.size)}</h1>
+    <p class="score">{game.score.describe(game.talks.size)}</p>
+  </hgroup>
+  <RunSheet/>
+  <div class="choices">
+    if @is_won and game.weekday.next() is some(tomorrow) {
+      <button class="primary" on.click={game.brief(tomorrow)}>"On to {tomorrow.label}"</button>
+      <button on.click={game.start()}>"Play again"</button>
+    } else {
+      <button class="primary" on.click={game.start()}>"Play again"</button>
+      <button on.click={game.brief(game.weekday)}>"Choose a day"</button>
+    }
+  </div>
+}
+
+fn headline(reached: Int, talks: Int) -> Str {
+  if reached == talks { return "Every talk was heard" }
+  if reached == 0 { "A very quiet day" } else { "Somebody had to shout" }
+}
+
+pub view Diagram() {
+  var leg: Int? = none
+  live legs: List<Int?> = [none] + List.filled_by(game.talks.size, i => some(i))
+
+  <figure class="diagram">
+    <header>
+      <tabs.Tabs
+        id="legs"
+        aria-label="Part of the day"
+        items={@legs}
+        selected={@leg}
+        on.select={@leg = value}
+      >
+        view label(choice) {
+          if choice is some(i) { "{i + 1}" } else { "Whole day" }
+        }
+      </tabs.Tabs>
+      <button class="ghost small" on.click={await save_picture(@leg)}>
+        <Icon name={icons.download}/>"Save picture"
+      </button>
+    </header>
+    <tabs.Panel id="legs" class="stage">
+      <canvas
+        key={@leg else -1}
+        role="img"
+        aria-label="The day's flows, with your route on top"
+        on.mount={await keep_painted(element, @leg)}
+      ></canvas>
+    </tabs.Panel>
+    <figcaption><Distances leg={@leg}/><Legend/></figcaption>
+  </figure>
+}
+
+fn keep_painted(canvas: HTMLCanvasElement, leg: Int?) {
+  loop {
+    _ = sharpen(canvas)
+    diagram.paint(Brush(canvas), game.scene.day, leg)
+    await Window.wait_for(["resize"])
+  }
+}
+
+fn save_picture(leg: Int?) {
+  canvas = blank_canvas(2200, 1300)
+  diagram.paint(Brush(canvas), game.scene.day, leg)
+  name = "ballroom-{game.weekday.name}.png"
+  picture = (await canvas.blob("image/png")) else panic("the picture couldn't be made")
+  Files.download(File([picture], name, type: "image/png"))
+}
+
+view Distances(leg: Int?) {
+  live span = game.scene.day.span_of(leg)
+  live totals = journal.totals(game.scene.day.journal.route_in(@span))
+
+  <p class="distances">
+    "From {time_of_day(@span.first)} to {time_of_day(@span.last)} you rode "
+    <b>"{@totals.carried.to_fixed(0)} m"</b> ", walked " <b>"{@totals.walked.to_fixed(0)} m"</b>
+    " and made " <b>{@totals.flips.with_noun("flip", "flips")}</b> "."
+  </p>
+}
+
+view Legend() {
+  <ul class="legend">
+    <li><i class="key-flow beekeepers"></i>"Beekeepers"</li>
+    <li><i class="key-flow magicians"></i>"Magicians"</li>
+    <li><i class="key-route"></i>"You, by badge"</li>
+    <li><i class="key-flip"></i>"Flip"</li>
+    <li><i class="key-reached"></i>"Reached"</li>
+    <li><i class="key-missed"></i>"Missed"</li>
+  </ul>
+}
