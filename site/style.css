@@ -169,6 +169,7 @@ canvas {
 
 .is-closing h1 { outline: none; font-size: 1.9rem; line-height: 1.1 }
 .panel .score { margin-top: 0.4rem }
+.par, .best { color: #d8b47c; font-size: 0.85rem }
 .choices { display: grid; gap: 0.5rem }
 
 .diagram {

@@ -3,6 +3,7 @@ import icons { Icon }
 import widgets/shortcuts { KeyCaps }
 import widgets/tabs
 import ./game
+import ./records
 import ./weekend { Weekday }
 
 pub view Briefing() {
@@ -54,7 +55,13 @@ view DayPicker() {
     <tabs.Panel id="days">
       <h2>{game.weekday.motto}</h2>
       <p class="facts">"{@guests} guests, {game.talks.size} microphones"</p>
-      <p class="muted">{game.weekday.hint}</p>
+      <p class="muted">{game.weekday.hint()}</p>
+      <p class="best">
+        match records.best(game.weekday) {
+          some(best) => "Your best: {best.describe(game.talks.size)}"
+          none => "Not played yet"
+        }
+      </p>
     </tabs.Panel>
     <button class="primary" autofocus on.click={game.start()}>"Open the doors"</button>
   </div>

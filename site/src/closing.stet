@@ -11,15 +11,20 @@ import ./schedule { time_of_day }
 
 // The focus goes to the heading and not a button, so that one last flip can't dismiss the diagram.
 pub view Summary() {
-  live is_won = game.score.reached == game.talks.size
+  live review = game.score.review(game.talks.size, game.weekday.par_seconds)
 
   <hgroup>
-    <h1 tabindex="-1" autofocus>{headline(game.score.reached, game.talks.size)}</h1>
+    <h1 tabindex="-1" autofocus>{@review.headline}</h1>
     <p class="score">{game.score.describe(game.talks.size)}</p>
   </hgroup>
   <RunSheet/>
+  if @review != :ovation {
+    <p class="par">
+      "For an ovation, reach them all with {game.weekday.par_seconds} s to spare in total."
+    </p>
+  }
   <div class="choices">
-    if @is_won and game.weekday.next() is some(tomorrow) {
+    if @review.is_win and game.weekday.next() is some(tomorrow) {
       <button class="primary" on.click={game.brief(tomorrow)}>"On to {tomorrow.label}"</button>
       <button on.click={game.start()}>"Play again"</button>
     } else {
@@ -27,11 +32,6 @@ pub view Summary() {
       <button on.click={game.brief(game.weekday)}>"Choose a day"</button>
     }
   </div>
-}
-
-fn headline(reached: Int, talks: Int) -> Str {
-  if reached == talks { return "Every talk was heard" }
-  if reached == 0 { "A very quiet day" } else { "Somebody had to shout" }
 }
 
 pub view Diagram() {

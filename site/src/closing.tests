@@ -78,4 +78,7 @@ test "a won day survives one last flip, and leads on to the next" {
 
   tab.click("On to Saturday")
   expect tab.texts(css(".facts")) == ["400 guests, 8 microphones"]
+  tab.reload()
+  expect tab.texts(css(".best"))
+    == ["Your best: 6 of 6 microphones, {total.to_fixed(1)} s to spare"]
 }

@@ -2,6 +2,7 @@
 import ./controls
 import ./day { Day }
 import ./playback { Playback }
+import ./records
 import ./schedule { ticks_per_second }
 import ./score { Score }
 import ./understudy
@@ -77,7 +78,10 @@ task keep_time {
 
 fn play(seconds: F64) {
   @scene.run(seconds, (edit today) => today.advance(controls.steer_from(today.crowd.coordinator())))
-  if is_curtain_down(@scene.day) { enter(:closing) }
+  if is_curtain_down(@scene.day) {
+    enter(:closing)
+    records.submit(@weekday, @score)
+  }
 }
 
 fn demonstrate(seconds: F64) {

@@ -4,10 +4,17 @@ import ./hotel { Venue, wall }
 import ./schedule { Activity, Convention, Session }
 import ./vector { Vector }
 
-pub table Weekday | label: Str | motto: Str                   | hint: Str {
-  friday          | "Friday"   | "A small mix-up"             | "Each talk's own audience is going your way."
-  saturday        | "Saturday" | "The hotel tries partitions" | "Everyone shares one corridor, in both directions."
-  sunday          | "Sunday"   | "The day tickets arrive"     | "Six streams circle the room, and most aren't yours."
+// An ovation takes every microphone, with `par_seconds` to spare in all.
+pub table Weekday | label: Str | motto: Str          | par_seconds: Int {
+  friday          | "Friday"   | "A small mix-up"    | 40
+  saturday        | "Saturday" | "Longer partitions" | 42
+  sunday          | "Sunday"   | "A full house"      | 65
+}
+
+pub table Weekday.hint(self) -> Str {
+  :friday   => "Each talk's own audience is going your way."
+  :saturday => "Everyone shares one corridor, in both directions."
+  :sunday   => "Six streams circle the room, and most aren't yours."
 }
 
 pub fn Weekday.next(self) -> Weekday? { Weekday.all.get(Int(self) + 1) }

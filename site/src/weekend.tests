@@ -1,5 +1,6 @@
 import ./day { Day, Outcome }
 import ./schedule { ticks_per_second }
+import ./score { Score }
 import ./understudy
 
 fn played(weekday: Weekday, showing: Convention, play_tick: fn(edit Day)) -> List<Outcome> {
@@ -11,10 +12,20 @@ fn played(weekday: Weekday, showing: Convention, play_tick: fn(edit Day)) -> Lis
 
 fn never_flip(edit today: Day) { today.advance(understudy.heading(today)) }
 
-test "every microphone can be reached with a second and a half to spare" {
-  outcomes = played(each(Weekday.all), :beekeepers, understudy.play_tick)
+test "every microphone can be reached with a second and a half to spare, and par can be met" {
+  weekday = each(Weekday.all)
+  outcomes = played(weekday, :beekeepers, understudy.play_tick)
   expect outcomes.size >= 6
   expect outcomes.all(outcome => outcome is :reached(spare) and spare >= 45)
+  expect Score.of(outcomes).review(outcomes.size, weekday.par_seconds) == :ovation
+}
+
+test "no day can be won on foot, even in an empty hotel" {
+  plan = each(Weekday.all).plan()
+  var today =
+    Day(Plan { ..plan, program: plan.program.filter(session => session.activity == :talk) })
+  while not today.is_over() { never_flip(edit today) }
+  expect today.crowd.guests.is_empty() and today.outcomes.has(:missed)
 }
 
 test "the same player misses a microphone if she never flips her badge" {
