@@ -39,6 +39,10 @@ main {
 .panel > * { flex: none }
 .panel :is(h1, h2, p, ul, ol, dl, dd) { margin: 0 }
 
+/* In a short window the panel scrolls, and its buttons stay in view. */
+.choices { position: sticky; bottom: 0; display: grid; gap: 0.5rem; background: var(--night) }
+.choices .primary { min-height: 2.75rem; font-size: 1rem }
+
 .stage {
   container-type: size;
   display: grid;
@@ -84,7 +88,6 @@ canvas {
 
 .day-picker [role="tabpanel"] { display: grid; gap: 0.2rem; margin: 0; padding: 0 }
 .day-picker h2 { font-size: 1.2rem }
-.panel button.primary { min-height: 2.75rem; font-size: 1rem }
 
 /* The desk */
 
@@ -170,7 +173,6 @@ canvas {
 .is-closing h1 { outline: none; font-size: 1.9rem; line-height: 1.1 }
 .panel .score { margin-top: 0.4rem }
 .par, .best { color: #d8b47c; font-size: 0.85rem }
-.choices { display: grid; gap: 0.5rem }
 
 .diagram {
   display: grid;
@@ -203,4 +205,62 @@ canvas {
   width: 1.5rem;
   border-radius: 0;
   background: repeating-linear-gradient(var(--convention) 0 1px, transparent 0 3px);
+}
+
+/* A phone on its side */
+
+@media (max-height: 32rem) {
+  main { grid-template-columns: 15.5rem 1fr }
+  .panel { gap: 0.6rem; padding-inline: 0.75rem 0.25rem }
+  .clock h1 { font-size: 1.05rem }
+  .name-tag strong { font-size: 1.4rem }
+  .coach { min-height: 2lh; white-space: normal }
+  main:not(.is-closing) .run-sheet li:not(.next) { display: none }
+  :is(.is-briefing, .is-closing) h1 { font-size: 1.4rem }
+  .is-briefing .panel { font-size: 0.85rem }
+  .choices { box-shadow: 0 0.5rem 0 0.75rem var(--night) }
+  .diagram { padding: 0.25rem }
+  .diagram figcaption { font-size: 0.7rem }
+}
+
+/* A phone or a tablet that's upright */
+
+@media (orientation: portrait) {
+  main { grid-template-columns: minmax(0, 1fr) }
+  .stage { margin: 0 }
+
+  :is(.is-briefing, .is-closing) { height: auto; min-height: 100dvh; align-content: center }
+  :is(.is-briefing, .is-closing) .panel { width: min(100%, 34rem); margin-inline: auto; padding: 0.75rem 1rem }
+  .is-briefing .stage { order: -1; aspect-ratio: 44 / 26 }
+  .is-briefing .panel { gap: 0.75rem; padding-top: 0; font-size: 0.9rem }
+  .is-briefing h1 { font-size: 1.6rem }
+  .is-briefing h1 span { display: inline }
+
+  :is(.is-playing, .is-paused) {
+    grid-template: "clock count" auto "next next" auto "stage stage" 1fr "coach coach" auto "badge badge" auto / auto minmax(0, 1fr);
+    gap: 0.25rem;
+    padding: 0.4rem 0.5rem;
+  }
+
+  :is(.is-playing, .is-paused) .panel { display: contents }
+  :is(.is-playing, .is-paused) .stage { grid-area: stage }
+  :is(.is-playing, .is-paused) .run-sheet { grid-area: next; min-height: 3.25rem }
+  :is(.is-playing, .is-paused) .run-sheet li:not(.next) { display: none }
+  .clock { grid-area: clock }
+  .clock h1 { width: 4.75rem; font-size: 0.95rem }
+  .clock time { display: block }
+  .head-count { grid-area: count; white-space: nowrap }
+  .head-count dd { font-size: 1rem }
+  .head-count dt { font-size: 0.65rem }
+  .head-count div + div::before { top: 0 }
+  .coach { grid-area: coach }
+  .lanyard { grid-area: badge }
+  .name-tag { grid-template-columns: auto 11rem; justify-content: center; padding-block: 0.3rem }
+  .name-tag strong { font-size: 1.4rem }
+
+  .diagram { height: min(100dvh, 100vw * 44 / 26 + 9rem); padding: 0.5rem; gap: 0.5rem }
+  .diagram header { flex-direction: column-reverse; align-items: stretch; gap: 0; margin: 0 }
+  .diagram [role="tablist"] { flex: none; justify-content: space-between }
+  .diagram [role="tab"] { padding-inline: 0.5rem }
+  dialog footer { flex-direction: column-reverse; align-items: stretch }
 }

@@ -1,5 +1,5 @@
 import test_tabs { TestColor, css, open_tab, wait }
-import ./helpers { color_at }
+import ./helpers { color_at, is_coordinator_at, send_to, start_day }
 
 with test_tabs
 
@@ -19,4 +19,21 @@ test "each day shows its own numbers, and its partitions where they stand" {
   wait(100ms)
   expect tab.texts(css(".facts")) == ["480 guests, 10 microphones"]
   expect color_at(tab, 17.0, 3.0) != cream and color_at(tab, 25.0, 13.0) == cream
+}
+
+test "on an upright phone the hotel is turned, and the controls turn with it" {
+  tab = start_day()
+  tab.resize(390, 800)
+  send_to(tab, 13.5, 14.0)
+  wait(1500ms)
+  canvas = tab.bounding_box(css("canvas"))
+  badge = tab.bounding_box(css(".lanyard"))
+  expect canvas.height > 500.0 and not canvas.overlaps(badge) and badge.y + badge.height <= 800.0
+  expect not tab.overflows_horizontally(css("html"))
+  expect is_coordinator_at(tab, 13.4, 13.9)
+
+  // The right of the screen is now the south of the hotel.
+  tab.key_down("right")
+  wait(1s)
+  expect is_coordinator_at(tab, 13.4, 15.4)
 }

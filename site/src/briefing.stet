@@ -17,6 +17,9 @@ pub view Briefing() {
   </p>
   <Instructions/>
   <DayPicker/>
+  <div class="choices">
+    <button class="primary" autofocus on.click={game.start()}>"Open the doors"</button>
+  </div>
 }
 
 view Instructions() {
@@ -63,6 +66,5 @@ view DayPicker() {
         }
       </p>
     </tabs.Panel>
-    <button class="primary" autofocus on.click={game.start()}>"Open the doors"</button>
   </div>
 }

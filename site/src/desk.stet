@@ -39,7 +39,7 @@ view HeadCount() {
   live listed = game.scene.day.crowd.guests.size
 
   <dl class="head-count">
-    <div><dt>"In the ballroom"</dt><dd>"{@inside}"</dd></div>
+    <div><dt>"Ballroom"</dt><dd>"{@inside}"</dd></div>
     <div><dt>"Outside"</dt><dd>"{@outside}"</dd></div>
     <div><dt>"Guest list"</dt><dd>"{@listed}"</dd></div>
   </dl>
