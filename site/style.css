@@ -92,7 +92,7 @@ canvas {
 /* The desk */
 
 .clock { display: flex; align-items: center }
-.clock h1 { flex: 1; font-size: 1.35rem; white-space: nowrap }
+.clock h1 { flex: 1; font-size: 1.25rem; white-space: nowrap }
 .clock time { font-weight: normal; font-variant-numeric: lining-nums tabular-nums }
 
 .lanyard { display: block; width: 100%; padding: 0; perspective: 40rem; touch-action: none }
@@ -212,7 +212,7 @@ canvas {
 @media (max-height: 32rem) {
   main { grid-template-columns: 15.5rem 1fr }
   .panel { gap: 0.6rem; padding-inline: 0.75rem 0.25rem }
-  .clock h1 { font-size: 1.05rem }
+  .clock h1 { font-size: 0.95rem }
   .name-tag strong { font-size: 1.4rem }
   .coach { min-height: 2lh; white-space: normal }
   main:not(.is-closing) .run-sheet li:not(.next) { display: none }

@@ -4,12 +4,14 @@ import ./badge { Footing }
 import ./game
 import ./run_sheet { RunSheet }
 import ./schedule { Convention, time_of_day }
+import ./sound { MuteButton }
 
 pub view Desk() {
   live clock = time_of_day(game.scene.day.crowd.tick)
 
   <header class="clock">
     <h1>"{game.weekday.label} " <time>{@clock}</time></h1>
+    <MuteButton/>
     <button class="icon ghost" aria-label="Pause" on.click={game.pause()}>
       <Icon name={icons.pause}/>
     </button>

@@ -5,6 +5,7 @@ import ./playback { Playback }
 import ./records
 import ./schedule { ticks_per_second }
 import ./score { Score }
+import ./sound
 import ./understudy
 import ./weekend { Weekday }
 
@@ -41,6 +42,7 @@ pub fn brief(chosen: Weekday) {
 pub fn start() {
   @scene = Playback(Day(@weekday.plan()))
   enter(:playing)
+  sound.flip(@showing)
 }
 
 pub fn pause() {
@@ -59,7 +61,9 @@ fn enter(next: Phase) {
 }
 
 pub fn flip_badge() {
-  if @phase == :playing { @scene.flip_badge() }
+  if @phase != :playing { return }
+  @scene.flip_badge()
+  sound.flip(@showing)
 }
 
 task keep_time {
@@ -77,7 +81,11 @@ task keep_time {
 }
 
 fn play(seconds: F64) {
+  (settled_before, left_before) = (@outcomes.size, @seconds_left)
   @scene.run(seconds, (edit today) => today.advance(controls.steer_from(today.crowd.coordinator())))
+
+  for outcome in @outcomes[settled_before..] { sound.verdict(outcome) }
+  if @seconds_left != left_before and @seconds_left is 1..=3 { sound.countdown() }
   if is_curtain_down(@scene.day) {
     enter(:closing)
     records.submit(@weekday, @score)

@@ -1,0 +1,57 @@
+// A few synthesized sounds, so that the player can keep their eyes on the crowd.
+import browser
+import icons { Icon }
+import storage
+import ./day { Outcome }
+import ./schedule { Convention }
+
+// A browser allows sound only after a click or a key press, so this is made for the first note.
+var audio: AudioContext? = none
+
+live is_muted = storage.slot("ballroom-muted", false)
+
+pub view MuteButton() {
+  <button
+    class="icon ghost"
+    aria-label="Mute"
+    aria-pressed={@is_muted.value}
+    on.click={@is_muted.set(not @is_muted.value)}
+  >
+    <Icon name={if @is_muted.value { icons.volume_x } else { icons.volume_2 }}/>
+  </button>
+}
+
+// One side of the badge buzzes, and the other sparkles.
+pub fn flip(showing: Convention) {
+  match showing {
+    :beekeepers => play([196.0, 208.0], :sawtooth, 0.04)
+    :magicians => play([1175.0, 1568.0, 2093.0], :sine, 0.05)
+  }
+}
+
+pub fn verdict(outcome: Outcome) {
+  match outcome {
+    :reached(_) => play([523.0, 659.0, 784.0, 1047.0], :triangle, 0.16)
+    :missed => play([233.0, 185.0, 147.0], :square, 0.05)
+  }
+}
+
+pub fn countdown() { play([880.0], :sine, 0.07) }
+
+fn play(frequencies: [F64], shape: OscillatorType, loudness: F64) {
+  if @is_muted.value { return }
+  if @audio is none and window.supports("AudioContext") { @audio = AudioContext() }
+  context = @audio else return
+
+  for i, frequency in frequencies {
+    start = context.current_time + 0.06 * F64(i)
+    tone = OscillatorNode(context, frequency: frequency, type: shape)
+    volume = GainNode(context)
+    volume.gain.set_value_at_time(loudness, start)
+    volume.gain.exponential_ramp_to_value_at_time(0.001, start + 0.3)
+    tone.connect(volume)
+    volume.connect(context.destination)
+    tone.start(start)
+    tone.stop(start + 0.3)
+  }
+}

@@ -1,0 +1,15 @@
+import test_tabs
+import ./helpers { badge_text, start_day }
+
+with test_tabs
+
+test "Space still flips the badge after Mute is clicked, and the choice is remembered" {
+  tab = start_day()
+  expect tab.attribute("Mute", "aria-pressed") == "false"
+  tab.click("Mute")
+  tab.press("space")
+  expect badge_text(tab) == "Magician"
+  tab.reload()
+  tab.click("Open the doors")
+  expect tab.attribute("Mute", "aria-pressed") == "true"
+}
