@@ -47,5 +47,8 @@ fn in_line(seat: Seat, tick: Int) -> Vector {
   place = (seat - tick / ticks_per_second).floor_mod(track_size)
   row = place / line_row_size
   along = F64(place % line_row_size) - F64(line_row_size - 1) / 2.0
-  Vector(along * (if row % 2 == 0 { 0.44 } else { -0.44 }), 1.7 + 1.15 * F64(row))
+
+  // People lean out to alternate sides, to see how long there is to go.
+  lean = if seat % 2 == 0 { 0.14 } else { -0.14 }
+  Vector(along * (if row % 2 == 0 { 0.44 } else { -0.44 }), 1.7 + 1.15 * F64(row) + lean)
 }

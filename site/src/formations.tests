@@ -19,6 +19,8 @@ test "every guest has a spot of their own, in the bay and off the platform" {
 
 test "a line moves up a place each second, and its first guest goes to the back" {
   line = session_at(:foyer, :line)
-  expect spot(line, 21, 30) == spot(line, 20, 0)
-  expect spot(line, 0, 30) == spot(line, 79, 0)
+
+  // Neighbors lean opposite ways, so these compare guests who are two places apart.
+  expect spot(line, 22, 60) == spot(line, 20, 0)
+  expect spot(line, 1, 60) == spot(line, 79, 0)
 }

@@ -10,7 +10,7 @@ import ./understudy
 import ./weekend { Weekday }
 
 // The demonstration skips this far into the day, to where the streams are in full flow.
-const demonstration_start = 6 * ticks_per_second
+const demonstration_start = 7 * ticks_per_second
 
 // The day runs on this long after its last microphone, so that the player sees how that went.
 const curtain_ticks = 2 * ticks_per_second

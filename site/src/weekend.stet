@@ -14,7 +14,7 @@ pub table Weekday | label: Str | motto: Str          | par_seconds: Int {
 pub table Weekday.hint(self) -> Str {
   :friday   => "Each talk's own audience is going your way."
   :saturday => "Everyone shares one corridor, in both directions."
-  :sunday   => "Six streams circle the room, and most aren't yours."
+  :sunday   => "Streams circle the room both ways, and most aren't yours."
 }
 
 pub fn Weekday.next(self) -> Weekday? { Weekday.all.get(Int(self) + 1) }

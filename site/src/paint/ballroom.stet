@@ -37,6 +37,8 @@ pub fn Painter.paint(self, scene: Playback, destination: Vector?) {
 fn sign(brush: Brush, crowd: Crowd, venue: Venue) {
   if crowd.session_at(venue) is some(session) {
     scenery.sign(brush, venue, session.title, color_of(session.convention))
+    brush.upright_at(venue.place(Vector(0.0, 0.6)))
+    figures.prop(brush, session.convention)
   } else {
     scenery.sign(brush, venue, venue.label, "#8b9a9c")
   }

@@ -52,7 +52,7 @@ fn beacon(brush: Brush, talk: Session, scene: Playback) {
 
   brush.on_floor()
   brush.faded(0.8 * (1.0 - pulse), () => brush.ring(place, arms_reach + 2.4 * pulse, color, 0.12))
-  brush.disc(place, arms_reach - 0.1, "#0a161cd0")
+  brush.disc(place, arms_reach - 0.1, "#0a161c")
   brush.ring(place, arms_reach - 0.1, "#ffffff40", 0.2)
 
   brush.upright_at(place)

@@ -68,10 +68,9 @@ fn magician(brush: Brush, skin: Str) {
   brush.trace([Vector(-6.0, -30.0), Vector(0.0, -6.0), Vector(6.0, -30.0)])
   brush.fill("#ffffff")
   brush.oval(0.0, -40.0, 12.0, 12.0, skin)
-  brush.block(-15.0, -84.0, 30.0, 34.0, "#22123f", radius: 5.0)
-  brush.block(-12.0, -81.0, 24.0, 30.0, "#8657e0", radius: 3.0)
-  brush.block(-12.0, -62.0, 24.0, 7.0, "#e6d6ff")
-  brush.oval(0.0, -51.0, 21.0, 5.0, "#8657e0")
+  brush.block(-17.0, -83.0, 34.0, 33.0, "#d9c2ff", radius: 4.0)
+  brush.block(-13.0, -79.0, 26.0, 22.0, "#2a1650", radius: 2.0)
+  brush.block(-27.0, -55.0, 54.0, 7.0, "#d9c2ff", radius: 3.0)
 }
 
 // She's drawn larger than the guests, and outlined, so that the eye can find her among them.
@@ -97,4 +96,29 @@ pub fn microphone(brush: Brush, color: Str) {
   brush.block(-17.0, -88.0, 34.0, 48.0, "#16100c", radius: 17.0)
   brush.block(-13.0, -84.0, 26.0, 40.0, color, radius: 13.0)
   brush.block(-13.0, -63.0, 26.0, 5.0, "#16100c")
+}
+
+// What a convention puts on a platform to claim it.
+pub fn prop(brush: Brush, convention: Convention) {
+  match convention {
+    :beekeepers => hive(brush)
+    :magicians => rabbit_in_hat(brush)
+  }
+}
+
+fn hive(brush: Brush) {
+  for level, width in [84.0, 80.0, 66.0, 42.0] {
+    color = if level % 2 == 0 { "#e8a825" } else { "#ffd267" }
+    brush.block(-width / 2.0, 18.0 - 19.0 * F64(level), width, 22.0, color, radius: 11.0)
+  }
+
+  brush.oval(0.0, 26.0, 11.0, 12.0, "#4a2f08")
+}
+
+fn rabbit_in_hat(brush: Brush) {
+  for x in [-10.0, 10.0] { brush.oval(x, -34.0, 7.0, 20.0, "#ffffff") }
+  brush.oval(0.0, -10.0, 20.0, 16.0, "#ffffff")
+  brush.block(-27.0, -2.0, 54.0, 46.0, "#1b0f33", radius: 6.0)
+  brush.block(-27.0, 8.0, 54.0, 9.0, color_of(:magicians))
+  brush.block(-42.0, -4.0, 84.0, 11.0, "#1b0f33", radius: 5.0)
 }

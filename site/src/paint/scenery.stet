@@ -1,6 +1,7 @@
 // The parts of the hotel that don't move during a day.
 import browser
 import math { tau }
+import random
 import ../floor { ballroom_east, ballroom_west }
 import ../hotel { Venue }
 import ../vector { Vector, meters }
@@ -56,12 +57,9 @@ fn glow(brush: Brush, source: Vector, radius: F64) {
 fn lawn(brush: Brush) {
   brush.block(0.0, 0.0, west, hotel.height, "#1b3d2a")
 
-  // Multiples of these two numbers scatter the clover evenly, with no visible pattern.
+  var rng = random.new(1)
   for i in 0..260 {
-    place = Vector(
-      (F64(i) * 0.7549).floor_mod(1.0) * (west - 0.2),
-      (F64(i) * 0.5698).floor_mod(1.0) * hotel.height,
-    )
+    place = Vector(rng.float() * (west - 0.2), rng.float() * hotel.height)
     brush.disc(place, 0.08, if i % 7 == 0 { "#6f9470" } else { "#275236" })
   }
 }
