@@ -26,11 +26,17 @@ fn press_key(event: KeyEvent) {
   }
 }
 
+fn release_key(event: KeyEvent) {
+  // Some browsers click the focused button when Space comes up, which would flip the badge back.
+  if game.phase == :playing and event.code == "Space" { event.prevent_default() }
+  controls.release_key(event)
+}
+
 view Page() {
   <main
     class="dark is-{game.phase.name}"
     on.keydown={press_key(event)}
-    on.keyup={controls.release_key(event)}
+    on.keyup={release_key(event)}
   >
     <div class="panel">
       match game.phase {

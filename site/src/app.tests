@@ -1,4 +1,4 @@
-import test_tabs { TestColor, css, open_tab, wait }
+import test_tabs { BrowserTab, TestColor, css, open_tab, wait }
 import ./helpers { color_at, is_coordinator_at, send_to, start_day }
 
 with test_tabs
@@ -36,4 +36,19 @@ test "on an upright phone the hotel is turned, and the controls turn with it" {
   tab.key_down("right")
   wait(1s)
   expect is_coordinator_at(tab, 13.4, 15.4)
+}
+
+test "the demonstration stands still for someone who has asked for less motion" {
+  is_reduced = each(true, false)
+  tab = open_tab("/")
+  tab.set_reduced_motion(is_reduced)
+  tab.set_frame_rate(10)
+  wait(200ms)
+  before = across_first_stream(tab)
+  wait(1s)
+  expect (across_first_stream(tab) == before) == is_reduced
+}
+
+fn across_first_stream(tab: BrowserTab) -> List<TestColor> {
+  List.filled_by(8, i => color_at(tab, 10.0, 9.2 + 0.25 * F64(i)))
 }

@@ -93,6 +93,7 @@ fn play(seconds: F64) {
 }
 
 fn demonstrate(seconds: F64) {
+  if Window.matches_media("(prefers-reduced-motion: reduce)") { return }
   @scene.run(seconds, understudy.play_tick)
   if is_curtain_down(@scene.day) { @scene = demonstration(@weekday) }
 }
