@@ -52,3 +52,21 @@ test "the demonstration stands still for someone who has asked for less motion" 
 fn across_first_stream(tab: BrowserTab) -> List<TestColor> {
   List.filled_by(8, i => color_at(tab, 10.0, 9.2 + 0.25 * F64(i)))
 }
+
+test "a stream glows only while she's showing its badge" {
+  tab = start_day()
+  send_to(tab, 12.0, 16.0)
+  wait(6s)
+  glowing = across_first_stream(tab).map(color => color.r).min()
+  tab.press("space")
+  wait(200ms)
+  plain = across_first_stream(tab).map(color => color.r).min()
+  expect (glowing else 0) > 55 and (plain else 255) < 35
+}
+
+test "nothing that a person does at random makes the page panic" {
+  set_time_limit(120s)
+  tab = start_day()
+  tab.set_frame_rate(2)
+  tab.run_random_steps(40)
+}
