@@ -36,7 +36,7 @@ The proofs are about calls that return. That the game never panics is only teste
 These are only tested too:
 
 - A simple automatic player can win each day and meet its par. She loses each day if she never flips, or if the hotel is empty.
-- Everything that the page shows, and the controls. Page tests play whole days, and read back the clock, the run sheet, the head count, the score and pixels of both canvases.
+- What the page shows, and the controls. Page tests play whole days, and read back the clock, the run sheet, the head count, the score and pixels of both canvases.
 
 No test listens to the sounds.
 

@@ -76,6 +76,13 @@ test "a won day survives one last flip, and leads on to the next" {
     tab.texts(css(".result")).sum(text => text.cut(' ').0.to_float() else panic("not a number"))
   expect tab.texts(css(".score")) == ["6 of 6 microphones, {total.to_fixed(1)} s to spare"]
 
+  // Straight lines between the places pressed come to 176 meters. The five long ones, which she
+  // rides from end to end, come to 89.
+  [ridden, walked, flips] = tab.texts(css(".distances b"))
+      .filter_map(text => text.cut(' ').0.to_int())
+    else panic("there should be three figures")
+  expect (ridden + walked - 176).abs() < 15 and ridden > 89 and flips == 5
+
   tab.click("On to Saturday")
   expect tab.texts(css(".facts")) == ["400 guests, 8 microphones"]
   tab.reload()

@@ -41,6 +41,14 @@ test "a ride reaches the first microphone early, and the beacon moves on to the 
   expect spare > 3.0 and 13.6 < left - spare < 15.0
 }
 
+test "her arrow points round the partition, toward the first microphone" {
+  tab = start_day()
+
+  // This is 1.8 meters from her, on the line to (27, 18.5), which clears the partition's end.
+  arrow = color_at(tab, 13.7, 13.6)
+  expect (arrow.r, arrow.g, arrow.b) == (255, 255, 255)
+}
+
 test "the head count follows the crowd, and always adds up to the guest list" {
   tab = start_day(label: "Saturday")
   expect head_count(tab) == [160, 240, 400]
