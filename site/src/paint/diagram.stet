@@ -39,13 +39,17 @@ fn floor_plan(brush: Brush, walls: [Wall]) {
   for venue in Venue.all { scenery.sign(brush, venue, venue.label, ink) }
 }
 
-// Each walk is faint, so the busiest lanes build up the strongest color.
+// Each walk is faint, so the busiest lanes build up the strongest color. The tracks take turns, or
+// one convention would cover the other wherever they share a lane.
 fn flows(brush: Brush, today: Day, span: Span, opacity: F64) {
+  guests = today.crowd.guests
   brush.on_floor()
-  for i, guest in today.crowd.guests {
+  for i in List
+      .filled_by(guests.size, index => index)
+      .sorted_by(index => guests[index].ticket.seat) {
     for walk in today.journal.walks_of(i, span) {
       brush.trace(walk)
-      brush.faded(opacity, () => brush.stroke(flow_color(guest.ticket.convention), 0.09))
+      brush.faded(opacity, () => brush.stroke(flow_color(guests[i].ticket.convention), 0.09))
     }
   }
 }
