@@ -15,6 +15,9 @@ pub const gap_radius = 1.4
 // The most of her own pace that she loses among colleagues who are standing and chatting.
 const chat_drag = 0.7
 
+// The most that the sight of her can slow a guest who's between sessions.
+const most_hindrance = guest_pace * 0.75
+
 pub type Reaction = carry | step_aside
 
 pub fn reaction(guest: Convention, showing: Convention) -> Reaction {
@@ -40,6 +43,13 @@ pub fn response(guest: Body, reaction: Reaction, coordinator: Vector) -> Vector 
 fn aside(velocity: Vector, away: Vector) -> Vector {
   right = velocity.rightward() / guest_pace
   if right.dot(away) < 0.0 { right * -1.0 } else { right }
+}
+
+// In a doorway or a corner there's no room to swerve. So a guest who has to go `onward` only slows
+// down, and squeezes past.
+pub fn pressing_on(nudge: Vector, onward: Vector) -> Vector {
+  ahead = onward.with_length(1.0)
+  nudge + ahead * max(-nudge.dot(ahead) - most_hindrance, 0.0)
 }
 
 fn nearness_at(distance: F64) -> F64 { max(1.0 - distance / reach, 0.0) }

@@ -120,9 +120,13 @@ fn Crowd.steered_guests(self, showing: Convention) -> List<Guest> {
   for i, guest in @guests {
     session = session_for(@program, guest.ticket, @tick)
     reaction = badge.reaction(guest.ticket.convention, showing)
-    wanted = @errand(guest.ticket, @program[session], bodies[i].place)
-      + neighbors.jostle(bodies, bodies[i])
-      + badge.response(bodies[i], reaction, coordinator)
+    errand = @errand(guest.ticket, @program[session], bodies[i].place)
+    var nudge = badge.response(bodies[i], reaction, coordinator)
+    if nudge != Vector {} and not @program[session].venue.bay_has(bodies[i].place) {
+      nudge = badge.pressing_on(nudge, errand)
+    }
+
+    wanted = errand + neighbors.jostle(bodies, bodies[i]) + nudge
     steered.push(Guest { ticket: guest.ticket, session, velocity: eased(guest.velocity, wanted) })
   }
 
