@@ -3,7 +3,7 @@ import ./badge { Current }
 import ./floor { Floor, is_fair_move }
 import ./formations
 import ./hotel { Venue }
-import ./schedule { Convention, Session, Ticket, ticks_per_second }
+import ./schedule { Convention, Session, Ticket, is_guest_list, ticks_per_second }
 import ./steering { Body, Neighbors }
 import ./vector { Vector }
 import ./walls { Step, Wall }
@@ -30,7 +30,11 @@ pub type Crowd {
   pub readonly coordinator_velocity: Vector = Vector {},
 }
   claim @floor.inside + @floor.outside == @guests.size
+  claim is_guest_list(@guests.map(guest => guest.ticket), @program)
   claim every guest in @guests { follows_own_schedule(@program, guest) }
+  claim every method {
+    is_fair_move(old @floor, @floor) and @program == old @program
+  }
 
 spec fn follows_own_schedule(program: [Session], guest: Guest) -> Bool {
   0 <= guest.session < program.size and program[guest.session].convention == guest.ticket.convention
@@ -41,6 +45,12 @@ pub fn Crowd.new(
   take walls: List<Wall>,
   coordinator: Vector,
 ) -> Crowd {
+  claim result.program == program and result.floor.walls == walls and result.tick == 0
+  claim result.floor.coordinator == coordinator.to_point()
+  claim every guest in result.guests {
+    schedule.current_session(program, guest.ticket, 0) == guest.session
+  }
+
   guests = schedule.guest_list(program)
     .map(ticket => Guest { ticket, session: session_for(program, ticket, 0) })
   places =

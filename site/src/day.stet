@@ -31,6 +31,9 @@ pub type Day {
   claim @outcomes.size <= @talks.size
 
 pub fn Day.new(plan: Plan) -> Day {
+  claim result.crowd.program == plan.program
+  claim result.crowd.floor.walls == hotel.fixed_walls + plan.partitions
+
   opening = Crowd(plan.program, hotel.fixed_walls + plan.partitions, plan.start)
   showing = Convention.beekeepers
   Day {

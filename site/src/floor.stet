@@ -37,7 +37,11 @@ pub spec fn is_fair_move(before: Floor, after: Floor) -> Bool {
 }
 
 pub fn Floor.new(take walls: List<Wall>, take guests: List<Point>, coordinator: Point) -> Floor {
+  claim succeeds
+    == (is_clear(walls, coordinator, coordinator)
+      and every place in guests { is_clear(walls, place, place) })
   claim if succeeds { result.walls == walls and result.guests == guests }
+  claim if succeeds { result.coordinator == coordinator }
 
   if not guests.all(place => is_clear(walls, place, place)) { fail StartsInWall {} }
   if not is_clear(walls, coordinator, coordinator) { fail StartsInWall {} }
@@ -49,6 +53,10 @@ pub fn Floor.new(take walls: List<Wall>, take guests: List<Point>, coordinator: 
 // Has every guest and the coordinator take one step.
 pub fn Floor.move_everyone(edit self, steps: [Step], coordinator_step: Step) {
   require steps.size == @guests.size
+
+  // A floor on which nobody moved would keep every other rule.
+  claim every i in 0..steps.size { @guests[i] == walk(@walls, (old @guests)[i], steps[i]) }
+  claim @coordinator == walk(@walls, old @coordinator, coordinator_step)
 
   for i, step in steps {
     from = @guests[i]

@@ -60,11 +60,28 @@ pub fn current_session(program: [Session], ticket: Ticket, tick: Int) -> Int? {
   // Nobody is ever sent to the other convention's session.
   claim if result is some(found) { program[found].convention == ticket.convention }
 
+  // Nor to another track's, nor more than 15 seconds early.
+  claim if result is some(found) {
+    program[found].track == ticket.track
+      and (program[found].start_second - 15) * ticks_per_second <= tick
+  }
+
+  // With 7 seconds to go before a session of theirs, nobody is still at an earlier one.
+  claim every i, session in program {
+    if session.convention == ticket.convention
+        and session.track == ticket.track
+        and (session.start_second - 7) * ticks_per_second <= tick {
+      result is some(found) and found >= i
+    }
+  }
+
   program.find_last_where(session => ticket.is_called_to(session, tick))
 }
 
 // Every track opens with a session at the very start of the day, so those give the guest list.
 pub fn guest_list(program: [Session]) -> List<Ticket> {
+  claim is_guest_list(result, program)
+
   var tickets = List<Ticket>()
   for opening in program.filter(session => session.start_second == 0) {
     for seat in 0..track_size {
@@ -73,6 +90,16 @@ pub fn guest_list(program: [Session]) -> List<Ticket> {
   }
 
   tickets
+}
+
+// There's one ticket for each seat of each opening session, and no others.
+pub spec fn is_guest_list(tickets: [Ticket], program: [Session]) -> Bool {
+  openings = program.filter(session => session.start_second == 0)
+  tickets.size == openings.size * track_size and every i, ticket in tickets {
+    ticket.convention == openings[i / track_size].convention
+      and ticket.track == openings[i / track_size].track
+      and ticket.seat == i % track_size
+  }
 }
 
 // The hotel's clock starts at eight, and runs five minutes to each second.

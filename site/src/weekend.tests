@@ -32,6 +32,21 @@ test "the same player misses a microphone if she never flips her badge" {
   expect played(each(Weekday.all), each(Convention.all), never_flip).has(:missed)
 }
 
+// The schedule's and the day's claims go by a session's position, and take these for granted.
+test "each program is in order of time, opens each track once, and has one talk at a time" {
+  program = each(Weekday.all).plan().program
+  for i, session in program {
+    track = program.filter(other => other.track == session.track)
+    expect track.count(other => other.start_second == 0) == 1
+    expect track.all(other => other.convention == session.convention)
+    for earlier in program[..i] {
+      are_talks = earlier.activity == :talk and session.activity == :talk
+      expect earlier.start_second <= session.start_second
+      expect earlier.start_second != session.start_second or not are_talks
+    }
+  }
+}
+
 test "no track is due at a venue until the one before has been called away" {
   program = each(Weekday.all).plan().program
   for session in program {
