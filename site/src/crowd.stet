@@ -30,6 +30,7 @@ pub type Crowd {
   pub readonly coordinator_velocity: Vector = Vector {},
 }
   claim @floor.inside + @floor.outside == @guests.size
+  claim @tick >= 0
   claim is_guest_list(@guests.map(guest => guest.ticket), @program)
   claim every guest in @guests { follows_own_schedule(@program, guest) }
   claim every method {

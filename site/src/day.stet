@@ -29,10 +29,27 @@ pub type Day {
   pub readonly journal: Journal,
 }
   claim @outcomes.size <= @talks.size
+  claim @talks == @crowd.program.filter(session => session.activity == :talk)
+  // No talk is missed before it starts, and spare time is counted from a tick that's been played.
+  claim every i, outcome in @outcomes {
+    match outcome {
+      :reached(spare) => spare > 0 and 0 < @talks[i].start_tick() - spare <= @crowd.tick
+      :missed => @talks[i].start_tick() <= @crowd.tick
+    }
+  }
+  // What's settled stays settled.
+  claim every method {
+    @talks == old @talks
+      and @outcomes.size >= old @outcomes.size
+      and @outcomes[..old @outcomes.size] == old @outcomes
+  }
+  claim every method except [advance] { @outcomes == old @outcomes }
+  claim every method { is_fair_move(old @crowd.floor, @crowd.floor) }
 
 pub fn Day.new(plan: Plan) -> Day {
   claim result.crowd.program == plan.program
   claim result.crowd.floor.walls == hotel.fixed_walls + plan.partitions
+  claim result.crowd.tick == 0 and result.outcomes.is_empty()
 
   opening = Crowd(plan.program, hotel.fixed_walls + plan.partitions, plan.start)
   showing = Convention.beekeepers
@@ -93,12 +110,24 @@ pub fn Day.advance(edit self, heading: Vector) {
   // All that the crowd learns from the day is the badge that's showing now.
   claim identical(@crowd, (old @crowd).advanced(@showing, heading))
 
+  // Only the first unsettled talk is judged, by where this tick has left her.
+  claim if @talks.get(old @outcomes.size) is some(due) {
+    @outcomes.get(old @outcomes.size)
+      == judge(due.start_tick(), @crowd.tick, is_at(@crowd, due.venue))
+  }
+
+  claim @outcomes.size <= old @outcomes.size + 1
+
   @crowd.advance(@showing, heading)
   @journal.note(@crowd, @showing)
 
   talk = @next_talk() else return
   is_there = @crowd.coordinator().distance_to(talk.venue.microphone()) <= arms_reach
   if judge(talk.start_tick(), @crowd.tick, is_there) is some(outcome) { @outcomes.push(outcome) }
+}
+
+spec fn is_at(crowd: Crowd, venue: Venue) -> Bool {
+  Vector.of(crowd.floor.coordinator).distance_to(venue.microphone()) <= 1.1
 }
 
 fn judge(start_tick: Int, tick: Int, is_there: Bool) -> Outcome? {

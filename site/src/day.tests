@@ -34,6 +34,28 @@ test "a microphone is missed at the very tick that its talk starts" {
   expect day.outcomes == [:missed]
 }
 
+// The claims take the distance and the microphone's place from the code, so these are by hand.
+test "a microphone is in reach from 1.1 meters, and no further" {
+  (venue, microphone, away) = each(
+    (Venue.crystal, Vector(22.0, 2.0), Vector(0.6, 0.8)),
+    (Venue.velvet, Vector(32.0, 24.0), Vector(-0.8, -0.6)),
+    (Venue.garden, Vector(2.0, 7.0), Vector(0.0, 1.0)),
+    (Venue.lounge, Vector(42.0, 19.0), Vector(-1.0, 0.0)),
+  )
+  distance = each(1.09, 1.11)
+  var day =
+    Day(Plan { program: [talk(4, venue)], partitions: [], start: microphone + away * distance })
+  run(edit day, 120, Vector {})
+  expect day.outcomes == [if distance < 1.1 { :reached(119) } else { :missed }]
+}
+
+test "talks that start together, or at the very start of the day, are each settled" {
+  var day = day_with([talk(0, :rose), talk(4, :opal), talk(4, :crystal)])
+  run(edit day, 121, north)
+  expect day.outcomes == [:missed, :missed, :missed] and day.is_over()
+  expect day.journal.route_in(day.span_of(each(0, 2))).size == 1
+}
+
 test "a leg runs from when one microphone was settled to when the next was" {
   var day = day_with([talk(4, :crystal), talk(6, :opal)])
   run(edit day, 200, north)
