@@ -126,6 +126,14 @@ pub fn Day.advance(edit self, heading: Vector) {
   if judge(talk.start_tick(), @crowd.tick, is_there) is some(outcome) { @outcomes.push(outcome) }
 }
 
+// All that a player can do in one tick.
+pub data Move { flips: Bool = false, heading: Vector }
+
+pub fn Move.make(self, edit day: Day) {
+  if @flips { day.flip_badge() }
+  day.advance(@heading)
+}
+
 spec fn is_at(crowd: Crowd, venue: Venue) -> Bool {
   Vector.of(crowd.floor.coordinator).distance_to(venue.microphone()) <= 1.1
 }

@@ -1,6 +1,6 @@
 // The state of the game, and the clock that drives it.
 import ./controls
-import ./day { Day }
+import ./day { Day, Move }
 import ./playback { Playback }
 import ./records
 import ./schedule { ticks_per_second }
@@ -82,7 +82,7 @@ task keep_time {
 
 fn play(seconds: F64) {
   (settled_before, left_before) = (@outcomes.size, @seconds_left)
-  @scene.run(seconds, (edit today) => today.advance(controls.steer_from(today.crowd.coordinator())))
+  @scene.run(seconds, today => Move { heading: controls.steer_from(today.crowd.coordinator()) })
 
   for outcome in @outcomes[settled_before..] { sound.verdict(outcome) }
   if @seconds_left != left_before and @seconds_left is 1..=3 { sound.countdown() }
@@ -94,7 +94,7 @@ fn play(seconds: F64) {
 
 fn demonstrate(seconds: F64) {
   if Window.matches_media("(prefers-reduced-motion: reduce)") { return }
-  @scene.run(seconds, understudy.play_tick)
+  @scene.run(seconds, understudy.next_move)
   if is_curtain_down(@scene.day) { @scene = demonstration(@weekday) }
 }
 

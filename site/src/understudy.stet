@@ -2,7 +2,7 @@
 // that each day can be won.
 import ./badge { own_pace }
 import ./crowd { Crowd }
-import ./day { Day }
+import ./day { Day, Move }
 import ./hotel { Venue }
 import ./schedule { Convention }
 import ./steering { guest_pace }
@@ -12,9 +12,11 @@ import ./walls { is_clear }
 // She reconsiders her badge only twice a second, so she needs no better reflexes than a person.
 const ticks_between_flips = 15
 
-pub fn play_tick(edit day: Day) {
-  if day.crowd.tick % ticks_between_flips == 0 and should_flip(day) { day.flip_badge() }
-  day.advance(heading(day))
+pub fn play_tick(edit day: Day) { next_move(day).make(edit day) }
+
+pub fn next_move(day: Day) -> Move {
+  flips = day.crowd.tick % ticks_between_flips == 0 and should_flip(day)
+  Move { flips, heading: heading(day) }
 }
 
 pub fn should_flip(day: Day) -> Bool {

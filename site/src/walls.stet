@@ -41,6 +41,18 @@ pub fn walk(walls: [Wall], from: Point, step: Step) -> Point {
 
 pub fn Point.after(self, step: Step) -> Point { Point { x: @x + step.x, y: @y + step.y } }
 
+pub type Thousandths = Int where 0 <= it <= 1000
+
+// The place that's some of the way along a walk, to within a millimeter.
+pub fn partway(from: Point, to: Point, share: Thousandths) -> Point {
+  claim -1000 < result.x * 1000 - (from.x * (1000 - share) + to.x * share) < 1000
+  claim -1000 < result.y * 1000 - (from.y * (1000 - share) + to.y * share) < 1000
+  claim min(from.x, to.x) <= result.x <= max(from.x, to.x)
+  claim min(from.y, to.y) <= result.y <= max(from.y, to.y)
+
+  from.after(Step { x: (to.x - from.x) * share / 1000, y: (to.y - from.y) * share / 1000 })
+}
+
 // This states the harm without the rule's help: however finely a clear walk is divided, no point
 // along it is in a wall. The point is `part / whole` of the way, and both sides are scaled by
 // `whole`.
