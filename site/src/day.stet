@@ -37,6 +37,9 @@ pub type Day {
       :missed => @talks[i].start_tick() <= @crowd.tick
     }
   }
+  // The journal has this day's walls, and her route up to this tick.
+  claim @journal.walls == @crowd.floor.walls and @journal.route.size == @crowd.tick + 1
+  claim identical(@journal.route[@crowd.tick].place, Vector.of(@crowd.floor.coordinator))
   // What's settled stays settled.
   claim every method {
     @talks == old @talks
@@ -117,6 +120,9 @@ pub fn Day.advance(edit self, heading: Vector) {
   }
 
   claim @outcomes.size <= old @outcomes.size + 1
+
+  claim identical(@journal.route[..@crowd.tick], old @journal.route[..])
+  claim @journal.route[@crowd.tick].showing == @showing
 
   @crowd.advance(@showing, heading)
   @journal.note(@crowd, @showing)

@@ -2,7 +2,7 @@
 import ./crowd { Crowd }
 import ./schedule { Convention }
 import ./vector { Vector }
-import ./walls { Point }
+import ./walls { Point, Wall, is_in_sight }
 
 // The guests' places are noted this often, and hers at every tick.
 const ticks_per_census = 8
@@ -18,10 +18,14 @@ pub data Footprint { place: Vector, showing: Convention, is_carried: Bool }
 // A part of the day, from one tick to another, including both.
 pub data Span { first: Int, last: Int }
 
-pub type Journal { route: List<Footprint> = [], censuses: List<List<Point>> = [] }
+pub type Journal {
+  pub readonly walls: List<Wall>,
+  pub readonly route: List<Footprint> = [],
+  censuses: List<List<Point>> = [],
+}
 
 pub fn Journal.new(crowd: Crowd, showing: Convention) -> Journal {
-  var journal = Journal {}
+  var journal = Journal { walls: crowd.floor.walls }
   journal.note(crowd, showing)
   journal
 }
@@ -37,11 +41,28 @@ pub fn Journal.route_in(self, span: Span) -> [Footprint] { @route[span.first..sp
 
 // The walks that one guest took, leaving out the time that they spent standing.
 pub fn Journal.walks_of(self, guest: Int, span: Span) -> List<List<Vector>> {
-  var walks = List<List<Vector>>(), was_walking = false
+  @trails_of(guest, span).map(trail => trail.map(Vector.of))
+}
+
+// A guest can get round a corner between two censuses. Their trail has a gap there, since a
+// straight line would show them going through the wall.
+fn Journal.trails_of(self, guest: Int, span: Span) -> List<List<Point>> {
+  claim every trail in result {
+    every i in 1..trail.size { is_in_sight(@walls, trail[i - 1], trail[i]) }
+  }
+
+  var walks = List<List<Point>>(), was_walking = false
   for census in span.first.ceil_div(ticks_per_census)..span.last / ticks_per_census {
-    from = Vector.of(@censuses[census][guest])
-    to = Vector.of(@censuses[census + 1][guest])
-    is_walking = from.distance_to(to) >= least_stride
+    invariant every trail in walks {
+      every i in 1..trail.size { is_in_sight(@walls, trail[i - 1], trail[i]) }
+    }
+
+    invariant if was_walking { walks.last()?.last() == @censuses[census][guest] }
+
+    from = @censuses[census][guest]
+    to = @censuses[census + 1][guest]
+    is_walking =
+      Vector.of(from).distance_to(Vector.of(to)) >= least_stride and is_in_sight(@walls, from, to)
     if is_walking and not was_walking { walks.push([from]) }
     if is_walking { walks[walks.size - 1].push(to) }
     was_walking = is_walking

@@ -29,3 +29,21 @@ test "a guest's walks run from one session to the next, and standing leaves none
   expect friday.journal.walks_of(319, span).is_empty()
   expect friday.journal.walks_of(0, Span { first: 390, last: 420 }).is_empty()
 }
+
+// A guest who goes down the west side of Saturday's first partition, and off round its end at y =
+// 14.5, with one stride from `from` to `to`.
+fn walks_round_corner(from: Point, to: Point) -> List<List<Vector>> {
+  down = List.filled_by(7, i => Point { ..from, y: from.y - 1_000 * (6 - i) })
+  across = List.filled_by(7, i => Point { ..to, x: to.x + 1_000 * i })
+  censuses: List<List<Point>> = (down + across).map(place => [place])
+  Journal { walls: Weekday.saturday.plan().partitions, censuses }.walks_of(0, Span {
+    first: 0,
+    last: 104,
+  })
+}
+
+test "a walk round a corner is drawn whole, unless a stride would cut through the partition" {
+  to = Point { x: 17_400, y: 14_750 }
+  expect walks_round_corner(Point { x: 16_600, y: 14_450 }, to).map(walk => walk.size) == [14]
+  expect walks_round_corner(Point { x: 16_600, y: 14_300 }, to).map(walk => walk.size) == [7, 7]
+}

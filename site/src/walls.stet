@@ -22,6 +22,24 @@ pub fn is_clear(walls: [Wall], from: Point, to: Point) -> Bool {
   walls.all(wall => wall.is_missed_by(from, to))
 }
 
+// Whether all four corners of the wall are on one side of the line through two places.
+fn Wall.is_beside(self, from: Point, to: Point) -> Bool {
+  sides = [
+    side_of(from, to, @left, @top), side_of(from, to, @right, @top),
+    side_of(from, to, @left, @bottom), side_of(from, to, @right, @bottom),
+  ]
+  sides.all(side => side > 0) or sides.all(side => side < 0)
+}
+
+fn side_of(from: Point, to: Point, x: Int, y: Int) -> Int {
+  (to.x - from.x) * (y - from.y) - (to.y - from.y) * (x - from.x)
+}
+
+// Whether a line can be drawn between two places. Unlike a person, it may shave a corner.
+pub fn is_in_sight(walls: [Wall], from: Point, to: Point) -> Bool {
+  walls.all(wall => wall.is_missed_by(from, to) or wall.is_beside(from, to))
+}
+
 // Where a step ends. Someone who meets a wall slides along it, and in a corner they stay put.
 pub fn walk(walls: [Wall], from: Point, step: Step) -> Point {
   claim result == from or is_clear(walls, from, result)
@@ -71,4 +89,50 @@ pub proof fn clear_walks_touch_no_wall(
     not (wall.left * whole <= x <= wall.right * whole
       and wall.top * whole <= y <= wall.bottom * whole)
   }
+}
+
+// The same goes for a line of sight.
+pub proof fn sight_lines_touch_no_wall(
+  walls: [Wall],
+  from: Point,
+  to: Point,
+  part: Int,
+  whole: Int,
+) {
+  require is_in_sight(walls, from, to) and 0 <= part <= whole and whole > 0
+
+  claim every wall in walls { not wall.holds(from, to, part, whole) }
+
+  prove every wall in walls { not wall.holds(from, to, part, whole) } by {
+    if wall.holds(from, to, part, whole) { corners_straddle(wall, from, to, part, whole) }
+  }
+}
+
+spec fn Wall.holds(self, from: Point, to: Point, part: Int, whole: Int) -> Bool {
+  @left * whole <= from.x * (whole - part) + to.x * part <= @right * whole
+    and @top * whole <= from.y * (whole - part) + to.y * part <= @bottom * whole
+}
+
+// If a point of the line is in the wall, the corners can't all be on one side of it.
+proof fn corners_straddle(wall: Wall, from: Point, to: Point, part: Int, whole: Int) {
+  require wall.holds(from, to, part, whole) and whole > 0
+
+  spec east = to.x - from.x
+  spec south = to.y - from.y
+  spec top = wall.top - from.y
+  spec bottom = wall.bottom - from.y
+  spec left = wall.left - from.x
+  spec right = wall.right - from.x
+  claim min(east * top, east * bottom) <= max(south * left, south * right)
+  claim min(south * left, south * right) <= max(east * top, east * bottom)
+
+  scaling_keeps_between(top, south * part, bottom, whole, east)
+  scaling_keeps_between(left, east * part, right, whole, south)
+}
+
+proof fn scaling_keeps_between(low: Int, middle: Int, high: Int, whole: Int, factor: Int) {
+  require low * whole <= middle <= high * whole and whole > 0
+
+  claim min(factor * low, factor * high) * whole <= factor * middle
+  claim factor * middle <= max(factor * low, factor * high) * whole
 }
