@@ -102,3 +102,40 @@ test "a standing audience holds up a colleague, and lets a stranger through" {
     and colleague.current(:beekeepers).footing(Vector(0.0, -1.0)) == :held_up
   expect stranger.coordinator().y < 2.7
 }
+
+// The claims let a crowd's next state depend on its present one, so they'd allow a crowd that
+// remembered an old badge, or was slow to notice a new one. These two tests don't.
+test "a badge that nobody was near enough to read leaves no trace in the crowd" {
+  var steady = Crowd(swap, hotel.fixed_walls, out_of_the_way)
+  var fidgety = copy steady
+  for tick in 0..90 {
+    steady.advance(:beekeepers, Vector(1.0, 0.0))
+    fidgety.advance(if tick % 3 == 0 { :beekeepers } else { :magicians }, Vector(1.0, 0.0))
+    expect steady == fidgety
+  }
+}
+
+test "everyone within two meters reacts to a badge at once, whatever she showed before" {
+  earlier = each(Convention.all)
+  var crowd = Crowd(swap, hotel.fixed_walls, Vector(7.0, 9.25)), reacted = Set<Convention>()
+  for _ in 0..5 * ticks_per_second {
+    futures = Convention.all.map(showing => crowd.advanced(showing, Vector {}))
+    for i, guest in crowd.guests {
+      own = guest.ticket.convention
+      away = crowd.place_of(i) - crowd.coordinator()
+
+      // This is how much more they shun a stranger than a colleague.
+      shunning = futures[Int(own.other())].guests[i].velocity - futures[Int(own)].guests[i].velocity
+      if away.length() < 2.0 {
+        expect shunning.dot(away) > 0.0
+        reacted.add(own)
+      } else {
+        expect shunning == Vector {}
+      }
+    }
+
+    crowd.advance(earlier, Vector {})
+  }
+
+  expect reacted.size == 2
+}
