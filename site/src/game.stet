@@ -86,13 +86,19 @@ fn play(seconds: F64) {
 
   for outcome in @outcomes[settled_before..] { sound.verdict(outcome) }
   if @seconds_left != left_before and @seconds_left is 1..=3 { sound.countdown() }
-  if is_curtain_down(@scene.day) {
-    enter(:closing)
-    records.submit(@weekday, @score)
+
+  // The score doesn't wait for the curtain, since the player may leave before it falls.
+  if @outcomes.size > settled_before and @scene.day.is_over() {
+    records.submit(@weekday, @scene.day)
   }
+
+  if is_curtain_down(@scene.day) { enter(:closing) }
 }
 
 fn demonstrate(seconds: F64) {
+  // The understudy's score isn't the player's.
+  claim records.submit never called
+
   if Window.matches_media("(prefers-reduced-motion: reduce)") { return }
   @scene.run(seconds, understudy.next_move)
   if is_curtain_down(@scene.day) { @scene = demonstration(@weekday) }

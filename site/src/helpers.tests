@@ -80,6 +80,30 @@ pub fn win_friday(tab: BrowserTab) {
   wait_for_diagram(tab)
 }
 
+// She goes to the Velvet Stage and stays. That has talks 2 and 8, which start 16 and 14 seconds
+// after the ones before them.
+pub fn sit_out_saturday() -> BrowserTab {
+  tab = start_day(label: "Saturday")
+  settle_at(tab, 32.0, 24.0)
+  tab
+}
+
+// The same at the Rose Stage, for talks 2 and 7, with 14 and 13 seconds.
+pub fn sit_out_sunday() -> BrowserTab {
+  tab = start_day(label: "Sunday")
+  tab.press("space")
+  settle_at(tab, 12.0, 2.0)
+  tab
+}
+
+// Once there she flips, so that the first audience won't move her.
+fn settle_at(tab: BrowserTab, x: F64, y: F64) {
+  tab.set_frame_rate(4)
+  send_to(tab, x, y)
+  wait(12s)
+  tab.press("space")
+}
+
 pub fn wait_for_diagram(tab: BrowserTab) {
   tab.set_frame_rate(4)
   for _ in 0..30 {

@@ -1,18 +1,18 @@
 // The best score for each day, which the browser keeps between visits.
-import json { Json }
 import storage
-import ./score { Score, better }
+import ./day { Day }
+import ./record_book { Records }
+import ./score { Score }
 import ./weekend { Weekday }
 
-data Records { by_day: Map<Text, Score> = Map() }
-Records is Json
+live saved = storage.slot("ballroom-records", Records())
 
-live saved = storage.slot("ballroom-records", Records {})
+pub fn best(weekday: Weekday) -> Score? { @saved.value.best(weekday) }
 
-pub fn best(weekday: Weekday) -> Score? { @saved.value.by_day.get(weekday.name) }
+pub fn submit(weekday: Weekday, played: Day) {
+  // A day that's abandoned leaves no score.
+  proved require played.outcomes.size == played.talks.size
 
-pub fn submit(weekday: Weekday, latest: Score) {
-  @saved.change(
-    it => it.by_day[weekday.name] = better(it.by_day.get(weekday.name) else latest, latest)
-  )
+  latest = Score.of(played.outcomes)
+  @saved.change(it => it.enter(weekday, latest))
 }

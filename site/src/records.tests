@@ -1,5 +1,5 @@
-import test_tabs { css, open_tab }
-import ./helpers { send_to, start_day, wait_for_diagram }
+import test_tabs { BrowserTab, becomes_true, css, open_tab, wait }
+import ./helpers { send_to, sit_out_saturday, sit_out_sunday, start_day, wait_for_diagram }
 
 with test_tabs
 
@@ -19,6 +19,42 @@ test "a worse day leaves the record as it was" {
   expect tab.texts(css(".best")) == ["Your best: 4 of 6 microphones, 1.5 s to spare"]
   tab.click("Sunday")
   expect tab.texts(css(".best")) == ["Not played yet"]
+}
+
+fn all_records(tab: BrowserTab) -> List<Text> {
+  ["Friday", "Saturday", "Sunday"].flat_map(label => {
+    tab.click(label)
+    tab.texts(css(".best"))
+  })
+}
+
+test "a better day replaces its own record, and no other" {
+  set_time_limit(180s)
+  tab = sit_out_saturday()
+
+  // Another tab saves these while this one is playing.
+  friday = `"friday":{"reached":1,"spare_ticks":45}`
+  saturday = `"saturday":{"reached":1,"spare_ticks":960}`
+  tab.store(:local, storage_key, `{"by_day":{` + "{friday},{saturday}" + `}}`)
+  wait_for_diagram(tab)
+  tab.reload()
+  expect all_records(tab) == [
+    "Your best: 1 of 6 microphones, 1.5 s to spare",
+    "Your best: 2 of 8 microphones, 30.0 s to spare",
+    "Not played yet",
+  ]
+}
+
+test "a score is saved when the last microphone is settled, even if the player leaves at once" {
+  set_time_limit(180s)
+  tab = sit_out_sunday()
+  for _ in 0..23 { wait(5s) }
+  expect tab.texts(css(".next .order")) == ["10"] and tab.stored(:local, storage_key) is none
+  expect becomes_true(5s, () => tab.count(css(".next")) == 0)
+  expect tab.count(css(".diagram")) == 0
+  tab.reload()
+  expect all_records(tab)
+    == ["Not played yet", "Not played yet", "Your best: 2 of 10 microphones, 27.0 s to spare"]
 }
 
 test "a damaged record counts as none" {

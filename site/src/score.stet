@@ -7,6 +7,12 @@ pub data Score { reached: Int, spare_ticks: Int }
 pub Score is Json
 
 pub fn Score.of(outcomes: [Outcome]) -> Score {
+  claim result.reached == outcomes.count(outcome => outcome is :reached(_))
+  claim result.spare_ticks == outcomes.sum(outcome => match outcome {
+    :reached(spare) => to_nearest_tenth(spare)
+    :missed => 0
+  })
+
   Score {
     reached: outcomes.count(outcome => outcome != :missed),
     spare_ticks: outcomes.sum(outcome => to_nearest_tenth(outcome.spare_ticks())),
@@ -15,6 +21,10 @@ pub fn Score.of(outcomes: [Outcome]) -> Score {
 
 // The run sheet shows tenths of a second, and the total should be the sum of what it shows.
 fn to_nearest_tenth(ticks: Int) -> Int {
+  claim if ticks >= 0 {
+    result * 10 % ticks_per_second == 0 and ticks - 1 <= result <= ticks + 1
+  }
+
   tenth = ticks_per_second / 10
   (ticks + tenth / 2) / tenth * tenth
 }
@@ -37,6 +47,9 @@ pub table Review | headline: Str           | is_win: Bool {
 }
 
 pub fn Score.review(self, talks: Int, par_seconds: Int) -> Review {
+  claim result.is_win == (@reached != 0 and @reached >= talks)
+  claim (result == :ovation) == (result.is_win and @spare_ticks >= par_seconds * ticks_per_second)
+
   if @reached == 0 { return :silence }
   if @reached < talks { return :shouting }
   if @spare_ticks >= par_seconds * ticks_per_second { :ovation } else { :heard }
