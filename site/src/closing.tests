@@ -1,5 +1,8 @@
 import test_tabs { BrowserTab, TestColor, css, wait }
-import ./helpers { badge_text, color_at, start_day, wait_for_diagram, win_friday }
+import ./helpers {
+  badge_text, color_at, sit_out_saturday, sit_out_sunday, start_day, wait_for_diagram, win_friday,
+}
+import ./picture { saved_picture }
 
 with test_tabs
 
@@ -9,8 +12,9 @@ const white = TestColor { r: 255, g: 255, b: 255, a: 255 }
 const paper = TestColor { r: 246, g: 239, b: 223, a: 255 }
 const green = TestColor { r: 23, g: 121, b: 74, a: 255 }
 
-fn flow_at(tab: BrowserTab, x: F64, y: F64) -> Str {
-  color = color_at(tab, x, y)
+fn flow_at(tab: BrowserTab, x: F64, y: F64) -> Str { flow_of(color_at(tab, x, y)) }
+
+fn flow_of(color: TestColor) -> Str {
   if color.b > color.r {
     "magicians"
   } else if color.r - color.b > 50 {
@@ -52,14 +56,13 @@ test "the diagram has the day's flows, with the route that she really took on to
   tab.resize(1000, 700)
   expect color_at(tab, 12.0, 9.0) == violet
 
-  // The browser encodes the picture in real time, which the test's clock can't hurry.
-  tab.click("Save picture")
-  while tab.downloads().is_empty() {
-    _ = color_at(tab, 1.0, 1.0)
-    wait(100ms)
-  }
-
+  // A saved picture is of the leg that's showing.
+  first_leg = saved_picture(tab)
   expect tab.downloads().map(file => file.name) == ["ballroom-friday.png"]
+  expect (first_leg.width, first_leg.height) == (2200, 1300)
+  expect first_leg.color_at(12.0, 12.2) == honey and first_leg.color_at(12.0, 9.0) == violet
+  expect flow_of(first_leg.color_at(7.5, 9.3)) == "beekeepers"
+  expect first_leg.color_at(36.5, 16.7) == paper
 
   tab.click("Play again")
   expect tab.count(css(".missed")) == 0 and badge_text(tab) == "Beekeeper"
@@ -88,4 +91,81 @@ test "a won day survives one last flip, and leads on to the next" {
   tab.reload()
   expect tab.texts(css(".best"))
     == ["Your best: 6 of 6 microphones, {total.to_fixed(1)} s to spare"]
+}
+
+// Where a talk's microphone is, and how far its marker is moved east to make room for another's.
+data Marker { x: F64, y: F64, shift: F64 }
+
+fn Marker.new(x: F64, y: F64, shift: F64) -> Marker { Marker { x, y, shift } }
+
+test "Saturday's diagram and picture mark all eight microphones" {
+  set_time_limit(240s)
+  tab = sit_out_saturday()
+  wait_for_diagram(tab)
+  expect tab.texts(css(".score")) == ["2 of 8 microphones, 30.0 s to spare"]
+  expect_markers(
+    tab,
+    [2, 8],
+    [
+      Marker(12.0, 2.0, -0.65), Marker(32.0, 24.0, 0.65), Marker(12.0, 24.0, 0.0),
+      Marker(32.0, 2.0, 0.0), Marker(22.0, 24.0, 0.0), Marker(22.0, 2.0, 0.0),
+      Marker(12.0, 2.0, 0.65), Marker(32.0, 24.0, -0.65),
+    ],
+  )
+  expect tab.downloads().map(file => file.name) == ["ballroom-saturday.png"]
+}
+
+test "Sunday's diagram and picture mark all ten microphones" {
+  set_time_limit(240s)
+  tab = sit_out_sunday()
+  wait_for_diagram(tab)
+  expect tab.texts(css(".score")) == ["2 of 10 microphones, 27.0 s to spare"]
+  expect_markers(
+    tab,
+    [2, 7],
+    [
+      Marker(32.0, 2.0, -1.3), Marker(12.0, 2.0, -0.65), Marker(32.0, 2.0, 0.0),
+      Marker(12.0, 24.0, 0.0), Marker(22.0, 2.0, -0.65), Marker(22.0, 24.0, 0.0),
+      Marker(12.0, 2.0, 0.65), Marker(32.0, 2.0, 1.3), Marker(32.0, 24.0, 0.0),
+      Marker(22.0, 2.0, 0.65),
+    ],
+  )
+  expect tab.downloads().map(file => file.name) == ["ballroom-sunday.png"]
+}
+
+// Checks each microphone on the run sheet, the whole day's diagram, its picture and its own leg.
+// `reached` has their numbers, from 1.
+fn expect_markers(tab: BrowserTab, reached: [Int], markers: [Marker]) {
+  expect tab.texts(css(".reached .order")) == reached.map(number => "{number}")
+  expect tab.count(css(".missed")) == markers.size - reached.size
+  verdicts =
+    List.filled_by(markers.size, i => if reached.has(i + 1) { Mark.reached } else { :missed })
+
+  whole_day = saved_picture(tab)
+  for i, marker in markers {
+    expect mark_at(marker.x + marker.shift, marker.y, (x, y) => color_at(tab, x, y)) == verdicts[i]
+    expect mark_at(marker.x + marker.shift, marker.y, (x, y) => whole_day.color_at(x, y))
+      == verdicts[i]
+  }
+
+  for i, marker in markers {
+    tab.click("{i + 1}")
+    other = markers[(i + 1) % markers.size]
+    expect mark_at(marker.x, marker.y, (x, y) => color_at(tab, x, y)) == verdicts[i]
+    expect mark_at(other.x, other.y, (x, y) => color_at(tab, x, y)) == :absent
+  }
+}
+
+type Mark = reached | missed | absent
+
+// This looks between a marker's number and its rim, both above and below.
+fn mark_at(x: F64, y: F64, look: fn(F64, F64) -> TestColor) -> Mark {
+  colors = (look(x, y - 0.37), look(x, y + 0.38))
+  if colors == (green, green) {
+    :reached
+  } else if colors == (white, white) {
+    :missed
+  } else {
+    :absent
+  }
 }
