@@ -10,6 +10,7 @@ const honey = TestColor { r: 255, g: 194, b: 51, a: 255 }
 const violet = TestColor { r: 185, g: 140, b: 255, a: 255 }
 const white = TestColor { r: 255, g: 255, b: 255, a: 255 }
 const paper = TestColor { r: 246, g: 239, b: 223, a: 255 }
+const stone = TestColor { r: 111, g: 104, b: 87, a: 255 }
 const green = TestColor { r: 23, g: 121, b: 74, a: 255 }
 
 fn flow_at(tab: BrowserTab, x: F64, y: F64) -> Str { flow_of(color_at(tab, x, y)) }
@@ -103,6 +104,8 @@ test "Saturday's diagram and picture mark all eight microphones" {
   tab = sit_out_saturday()
   wait_for_diagram(tab)
   expect tab.texts(css(".score")) == ["2 of 8 microphones, 30.0 s to spare"]
+  expect tab.texts(css(".par")) == ["For an ovation, reach them all with 42 s to spare in total."]
+  expect color_at(tab, 17.0, 9.5) == stone and color_at(tab, 27.0, 15.5) == stone
   expect_markers(
     tab,
     [2, 8],
@@ -113,6 +116,10 @@ test "Saturday's diagram and picture mark all eight microphones" {
     ],
   )
   expect tab.downloads().map(file => file.name) == ["ballroom-saturday.png"]
+
+  // These are the last 80 on the guest list, going from the Crystal Stage to the Mirror Stage.
+  tab.click("1")
+  expect flow_at(tab, 22.2, 8.5) == "magicians"
 }
 
 test "Sunday's diagram and picture mark all ten microphones" {
@@ -120,6 +127,8 @@ test "Sunday's diagram and picture mark all ten microphones" {
   tab = sit_out_sunday()
   wait_for_diagram(tab)
   expect tab.texts(css(".score")) == ["2 of 10 microphones, 27.0 s to spare"]
+  expect tab.texts(css(".par")) == ["For an ovation, reach them all with 65 s to spare in total."]
+  expect color_at(tab, 18.5, 13.0) == stone and color_at(tab, 22.0, 11.5) == stone
   expect_markers(
     tab,
     [2, 7],

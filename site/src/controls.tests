@@ -15,6 +15,18 @@ test "she walks while a key is held, and stops when it's let go" {
   expect is_coordinator_at(tab, 13.7, 13.0) and not is_coordinator_at(tab, 12.0, 13.0)
 }
 
+test "each of the other keys walks her its own way" {
+  set_time_limit(120s)
+  (keys, x, y) =
+    each((["left", "down"], 10.8, 14.2), (["a", "w"], 10.8, 11.8), (["d", "s"], 13.2, 14.2))
+  tab = start_day()
+  for key in keys { tab.key_down(key) }
+  wait(1s)
+  for key in keys { tab.key_up(key) }
+  wait(500ms)
+  expect is_coordinator_at(tab, x, y)
+}
+
 test "she walks to where the player pressed, and ignores a pointer that only passes over" {
   tab = start_day()
   send_to(tab, 13.5, 14.0)
