@@ -19,31 +19,57 @@ It's a web page written in Stet, and Stet's pages are experimental. It has only 
 
 ## The rules that it keeps
 
-The proofs are about calls that return. That the game never panics is only tested.
+The proofs are about calls that return. That the game never panics is only tested. No proof covers what's painted, or what the page shows.
 
-**Nobody walks through a partition.** It's proved that nobody, including the coordinator, starts in a wall, and that no point of anyone's step in any tick touches one. That people get round walls, and don't just stop at them, is only tested.
+**Nobody walks through a partition.**
 
-**The numbers inside and outside the ballroom add up to the guest list.** That's proved, and so is that the number inside is the number of guests who are standing between the ballroom's two ends, and that no guest appears or vanishes. The coordinator is staff, and isn't counted.
+- Proved: a day's walls are the hotel's and its own partitions, all day. Nobody stands in one, including the coordinator, and no point of anyone's step touches one. Between two ticks, the place given to the painter is on that person's step, to the millimeter, and in no wall. No stride of a guest's trail for the closing diagram touches a wall.
+- Checked at run time: a day with a partition on someone's opening spot panics, and doesn't start.
+- Only tested: that people get round walls, and don't just stop at them, and that people, trails and walls are painted at the places given.
 
-**Each guest heads for a session on their own convention's schedule.** It's proved that the session that a guest has chosen is always one of their own convention's, and that it depends only on the program, their ticket and the time. Walking there is only tested: on all three days, with the coordinator left to drift, every guest gets to each of their sessions at most ten seconds late.
+**The numbers inside and outside the ballroom add up to the guest list.**
 
-**Guests react only to the badge that's showing.** It's proved that a flip by itself changes nothing in the crowd, and that the crowd's next state depends only on its present one, the way she's walking and the badge that's showing at that tick. What the reactions are is only tested: a stream carries a colleague, parts round a stranger, and changes from one to the other at a flip.
+- Proved: the guests are just the 80 seats of each opening session, all day, and the two numbers add up to them. The number inside is the number who are standing between the ballroom's two ends. The coordinator is staff, and isn't counted.
+- Only tested: that those ends are where the walls with the doorways stand, and that each track has one opening session.
 
-**A microphone counts only before its talk starts.** It's proved that the verdict is "reached" just when she's there before the starting tick, and "missed" from that tick on. Measuring whether she's there, and taking the microphones in order, are only tested.
+**Each guest heads for a session on their own convention's schedule.**
 
-**More microphones beat more spare time.** The comparison of two scores is proved. Adding a score up and saving it are only tested.
+- Proved: the session that a guest has chosen is always of their own convention and track, and depends only on the program, their ticket and the time. They choose it at most 15 seconds before it starts, and with 7 seconds to go they've given up any that's earlier in the program.
+- Only tested: that each program is in order of time, and that they walk there. Every guest gets to each of their sessions at most ten seconds late, on all three days, while she drifts, plays to win, blocks a doorway as a stranger, keeps flipping in one, or keeps stepping in front of one guest. The same goes for two corners on Friday.
+
+**Guests react only to the badge that's showing.**
+
+- Proved: a flip by itself changes nothing in the crowd, and the crowd's next state depends only on its present one, the way she's walking and the badge that's showing at that tick.
+- Only tested: that this state holds no memory of a badge, and that just those within two meters react, in the same tick. So are the reactions: a stream carries a colleague, parts round a stranger, and changes from one to the other at a flip.
+
+**A microphone counts only before its talk starts.**
+
+- Proved: a day has a microphone for each talk in its program. Each tick judges the first that's unsettled, and no other. It's "reached" just when she's within 1.1 meters before the starting tick, with the time that's left to spare, and "missed" from that tick on. A settled outcome never changes.
+- Only tested: where the microphones stand, and the formula for a distance.
+
+**Each day keeps its best score, and more microphones beat more spare time.**
+
+- Proved: a score counts the microphones reached, and adds up their spare times, each to the nearest tenth of a second. A win takes them all, and an ovation takes par too. Entering a score leaves that day's record as the better of the two, and the other days' as they were. Only a finished day's score is entered, and the demonstration enters none.
+- Only tested: that a finished day does get entered, under its own name, that it's held to its own par, and that the browser keeps it.
+
+**The closing diagram shows the day's flows, with her route on top.**
+
+- Proved: the route that's recorded has her place and her badge after every tick.
+- Only tested: the rest. Page tests finish all three days, and read pixels of the diagram and of the saved picture. On Saturday and Sunday they check each microphone's marker, but not the number on it.
 
 These are only tested too:
 
 - A simple automatic player can win each day and meet its par. She loses each day if she never flips, or if the hotel is empty.
-- What the page shows, and the controls. Page tests play whole days, and read back the clock, the run sheet, the head count, the score and pixels of both canvases.
+- The controls, and what the clock, the run sheet, the head count and the score say.
 
-No test listens to the sounds.
+No test listens to the sounds, or reads the words on a canvas.
 
 ## Where the brief was silent
 
 - Microphones are taken in the order of their talks, and each can be reached as soon as the one before is settled.
 - A missed microphone doesn't end the day.
+- A stranger can slow guests who are between sessions, but can't shut them in. In a doorway or a corner they squeeze past.
+- A score is saved as soon as the last microphone is settled.
 - A day's program is the same each time, so it can be learned and scores can be compared.
 - The game pauses when its window loses the focus.
 
@@ -53,10 +79,10 @@ It's all in site/src. The steering only proposes steps, in floating point. `floo
 
 | Part | Files |
 |-|-|
-| Rules with claims | `walls`, `floor`, `schedule`, `crowd`, `day`, `score` |
+| Rules with claims | `walls`, `floor`, `schedule`, `crowd`, `day`, `score`, `record_book` |
 | How people move | `wayfinding`, `formations`, `steering`, `badge`, `understudy` |
 | The hotel and its three days | `hotel`, `weekend` |
-| Time and history | `playback`, `journal` |
+| Time and history, also with claims | `playback`, `journal` |
 | The page's state | `game`, `controls`, `records`, `sound` |
 | Views | `app`, `briefing`, `desk`, `run_sheet`, `stage`, `closing` |
 | Drawing | `paint/` |
