@@ -1,4 +1,5 @@
 import ./walls { walk }
+import ./weekend { Weekday }
 
 const divider = hotel.wall(16_850, 1_000, 17_150, 18_000)
 
@@ -31,4 +32,11 @@ test "the way goes round a partition" {
 test "every venue can be reached from the garden" {
   walls = hotel.fixed_walls + [divider]
   expect meters_walked(walls, Vector(2.0, 2.0), each(Venue.all)) < 60.0
+}
+
+test "there's a way out of the corner where Sunday's partitions cross" {
+  walls = hotel.fixed_walls + Weekday.sunday.plan().partitions
+
+  // It's 14.4 meters in a straight line.
+  expect 14.0 < meters_walked(walls, Vector(21.66, 12.66), :rose) < 16.0
 }
