@@ -1,4 +1,4 @@
-import ./walls { walk }
+import ./walls { Point, is_clear, walk }
 import ./weekend { Weekday }
 
 const divider = hotel.wall(16_850, 1_000, 17_150, 18_000)
@@ -39,4 +39,27 @@ test "there's a way out of the corner where Sunday's partitions cross" {
 
   // It's 14.4 meters in a straight line.
   expect 14.0 < meters_walked(walls, Vector(21.66, 12.66), :rose) < 16.0
+}
+
+// It starts near a corner of each cell, since someone can stand there when the middle is by a wall.
+test "the headings lead to every venue, from wherever someone can stand on any day" {
+  set_time_limit(120s)
+  walls = hotel.fixed_walls + each(Weekday.all).plan().partitions
+  wayfinder = Wayfinder(walls)
+  corners = [Vector(-0.2, -0.2), Vector(0.2, -0.2), Vector(-0.2, 0.2), Vector(0.2, 0.2)]
+  for cell in 0..columns * rows {
+    places = corners.map(corner => (middle_of(cell) + corner).to_point())
+    start = places.first_where(place => is_clear(walls, place, place)) else continue
+    for venue in Venue.all { expect leads_to(wayfinder, walls, start, venue) }
+  }
+}
+
+fn leads_to(wayfinder: Wayfinder, walls: [Wall], start: Point, venue: Venue) -> Bool {
+  var place = start
+  for _ in 0..300 {
+    if venue.bay_has(Vector.of(place)) { return true }
+    place = walk(walls, place, (wayfinder.heading(Vector.of(place), venue) * 0.3).to_step())
+  }
+
+  false
 }
