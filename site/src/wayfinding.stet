@@ -18,7 +18,8 @@ pub fn Wayfinder.new(walls: [Wall]) -> Wayfinder {
 
 // Roughly how many meters there are to go.
 pub fn Wayfinder.effort(self, from: Vector, venue: Venue) -> F64 {
-  @efforts[Int(venue)][cell_at(from)]
+  efforts = @efforts[Int(venue)]
+  efforts[open_cell_at(efforts, from)]
 }
 
 // The direction to set off in, with a length of one.
@@ -26,7 +27,7 @@ pub fn Wayfinder.heading(self, from: Vector, venue: Venue) -> Vector {
   if venue.bay_has(from) { return (venue.microphone() - from).with_length(1.0) }
 
   efforts = @efforts[Int(venue)]
-  cell = cell_at(from)
+  cell = open_cell_at(efforts, from)
   Vector(slope(efforts, cell, 1), slope(efforts, cell, columns)).with_length(1.0)
 }
 
@@ -35,6 +36,20 @@ pub fn Wayfinder.heading(self, from: Vector, venue: Venue) -> Vector {
 fn slope(efforts: [F64], cell: Int, stride: Int) -> F64 {
   (before, here, after) = (efforts[cell - stride], efforts[cell], efforts[cell + stride])
   if before < after { min(before - here, 0.0) } else { max(here - after, 0.0) }
+}
+
+// Someone who's up against a wall may be in a cell that it closes, so they go by the nearest open
+// one.
+fn open_cell_at(efforts: [F64], place: Vector) -> Int {
+  cell = cell_at(place)
+  if efforts[cell] < unreachable { return cell }
+
+  around =
+    List.filled_by(9, i => cell_at(place + Vector(F64(i % 3 - 1), F64(i / 3 - 1)) * cell_size))
+  open = around.filter(other => efforts[other] < unreachable)
+
+  // None is open if the venue is walled off.
+  open.min_by(other => middle_of(other).distance_to(place)) else cell
 }
 
 fn cell_at(place: Vector) -> Int {
