@@ -75,7 +75,7 @@ test "guests still attend when a stranger stands in a doorway all day" {
 
 test "guests still attend when a stranger has them in a corner" {
   set_time_limit(120s)
-  post = each(Vector(8.4, 23.6), Vector(25.6, 2.4))
+  post = each(Vector(8.4, 23.6), Vector(25.6, 2.4), Vector(25.2, 3.4), Vector(39.0, 22.4))
   plan = Plan { ..Weekday.friday.plan(), start: post }
   expect_full_attendance(plan, (edit today) => obstruct(edit today, nearest_guest(today), post))
 }
