@@ -1,4 +1,6 @@
-import ./schedule { Activity }
+import ./schedule { Activity, Seat }
+import ./walls { is_clear }
+import ./weekend { Weekday }
 
 fn session(convention: Convention, start_second: u16, activity: Activity, venue: Venue) -> Session {
   Session { convention, track: 0, start_second, activity, venue, title: "" }
@@ -138,4 +140,47 @@ test "everyone within two meters reacts to a badge at once, whatever she showed 
   }
 
   expect reacted.size == 2
+}
+
+// The same crowd, with her put down at a place unless there's a wall there.
+fn with_her_at(take crowd: Crowd, place: Vector) -> Crowd {
+  if not is_clear(crowd.floor.walls, place.to_point(), place.to_point()) { return crowd }
+  floor = Floor(crowd.floor.walls, crowd.floor.guests, place.to_point())
+  Crowd { ..crowd, floor }
+}
+
+// One track of a real day, shortly before it's called from one of its sessions to the next.
+fn before_trip(weekday: Weekday, trip: Int) -> Crowd {
+  plan = weekday.plan()
+  later = plan.program.filter(listed => listed.start_second > 0)
+  to = later[trip % later.size]
+  from = plan.program.last_where(
+    listed => listed.track == to.track and listed.start_second < to.start_second
+  ) else panic("a track has no opening session")
+  program = [Session { ..from, start_second: 0 }, Session { ..to, start_second: 18 }]
+  Crowd(program, hotel.fixed_walls + plan.partitions, plan.start)
+}
+
+// She's put back in the guest's way at every tick, which is more than any player can do. The last
+// guest sets off 7 seconds before a session, so 17 seconds makes them 10 late.
+test "wherever she stands in a guest's way, they're at their session 17 seconds after its call" (
+  weekday: Weekday,
+  trip: u8,
+  seat: Seat,
+  ahead: u8,
+  aside: i8,
+  showing: Convention,
+) {
+  set_time_limit(120s)
+  var crowd = before_trip(weekday, trip), ticks_taken = 0
+  venue = crowd.program[1].venue
+  while ticks_taken == 0 or not venue.bay_has(crowd.place_of(seat)) {
+    place = crowd.place_of(seat)
+    onward = crowd.wayfinder.heading(place, venue)
+    offset = onward * (0.2 + F64(ahead) / 255.0) + onward.rightward() * (F64(aside) / 128.0)
+    crowd = with_her_at(crowd, place + offset)
+    crowd.advance(showing, Vector {})
+    if crowd.guests[seat].session == 1 { ticks_taken += 1 }
+    expect ticks_taken <= 17 * ticks_per_second
+  }
 }
