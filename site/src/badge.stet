@@ -18,6 +18,9 @@ const chat_drag = 0.7
 // The most that the sight of her can slow a guest who's between sessions.
 const most_hindrance = guest_pace * 0.75
 
+// A guest who's running late sidesteps no faster than this, so can't be turned far off their way.
+const late_sidestep = guest_pace * 0.6
+
 pub type Reaction = carry | step_aside
 
 pub fn reaction(guest: Convention, showing: Convention) -> Reaction {
@@ -47,9 +50,13 @@ fn aside(velocity: Vector, away: Vector) -> Vector {
 
 // In a doorway or a corner there's no room to swerve. So a guest who has to go `onward` only slows
 // down, and squeezes past.
-pub fn pressing_on(nudge: Vector, onward: Vector) -> Vector {
+pub fn pressing_on(nudge: Vector, onward: Vector, is_late: Bool) -> Vector {
   ahead = onward.with_length(1.0)
-  nudge + ahead * max(-nudge.dot(ahead) - most_hindrance, 0.0)
+  hindrance = max(-nudge.dot(ahead), 0.0)
+
+  // Swerving from side to side can still get a guest nowhere, so in the end they keep their pace.
+  if is_late { return (nudge + ahead * hindrance).at_most(late_sidestep) }
+  nudge + ahead * max(hindrance - most_hindrance, 0.0)
 }
 
 fn nearness_at(distance: F64) -> F64 { max(1.0 - distance / reach, 0.0) }

@@ -14,6 +14,10 @@ const tick_seconds = 1.0 / F64(ticks_per_second)
 // The share of the way from their velocity to the one they want that people go in a tick.
 const agility = 0.2
 
+// A guest allows this many seconds for getting to a session, and counts on only this pace.
+const trip_seconds = 16.0
+const sure_pace = steering.guest_pace * 0.85
+
 // `session` is the position in the program of the session that the guest is heading for.
 pub data Guest { ticket: Ticket, session: Int, velocity: Vector = Vector {} }
 
@@ -134,7 +138,8 @@ fn Crowd.steered_guests(self, showing: Convention) -> List<Guest> {
     errand = @errand(guest.ticket, @program[session], bodies[i].place)
     var nudge = badge.response(bodies[i], reaction, coordinator)
     if nudge != Vector {} and not @program[session].venue.bay_has(bodies[i].place) {
-      nudge = badge.pressing_on(nudge, errand)
+      is_late = @is_running_late(guest.ticket, @program[session], bodies[i].place)
+      nudge = badge.pressing_on(nudge, errand, is_late)
     }
 
     wanted = errand + neighbors.jostle(bodies, bodies[i]) + nudge
@@ -150,6 +155,11 @@ fn Crowd.errand(self, ticket: Ticket, session: Session, place: Vector) -> Vector
   // Some walk a little faster than others, so a stream bunches and thins.
   briskness = 0.94 + 0.01 * F64(ticket.seat * 5 % 13)
   steering.toward_spot(@wayfinder, place, session.venue, spot) * briskness
+}
+
+fn Crowd.is_running_late(self, ticket: Ticket, session: Session, place: Vector) -> Bool {
+  seconds_taken = F64(@tick - ticket.departure(session)) * tick_seconds
+  seconds_taken + @wayfinder.effort(place, session.venue) / sure_pace > trip_seconds
 }
 
 fn eased(velocity: Vector, wanted: Vector) -> Vector { velocity + (wanted - velocity) * agility }

@@ -40,7 +40,7 @@ pub type Seat = Int where 0 <= it < track_size
 pub data Ticket { convention: Convention, track: Int, seat: Seat }
 
 // The tick at which this guest leaves for a session.
-fn Ticket.departure(self, session: Session) -> Int {
+pub fn Ticket.departure(self, session: Session) -> Int {
   session.start_tick() - notice_seconds * ticks_per_second + @seat * ticks_between_guests
 }
 
