@@ -184,3 +184,11 @@ test "wherever she stands in a guest's way, they're at their session 17 seconds 
     expect ticks_taken <= 17 * ticks_per_second
   }
 }
+
+test "a stream in the garden doesn't carry her along the ballroom's side of the wall" {
+  friday = Weekday.friday.plan()
+  post = Vector(7.35, 3.7)
+  var crowd = Crowd(friday.program, hotel.fixed_walls + friday.partitions, post)
+  run(edit crowd, 20, showing: :beekeepers)
+  expect crowd.coordinator() == post
+}
