@@ -1,5 +1,5 @@
 import ./schedule { Activity, Seat }
-import ./walls { is_clear }
+import ./walls { Point, is_clear, is_in_sight }
 import ./weekend { Weekday }
 
 fn session(convention: Convention, start_second: u16, activity: Activity, venue: Venue) -> Session {
@@ -191,4 +191,48 @@ test "a stream in the garden doesn't carry her along the ballroom's side of the 
   var crowd = Crowd(friday.program, hotel.fixed_walls + friday.partitions, post)
   run(edit crowd, 20, showing: :beekeepers)
   expect crowd.coordinator() == post
+}
+
+// Places a meter apart, all round each wall but the four outer ones.
+fn along_walls(walls: [Wall]) -> List<Vector> {
+  var places = List<Point>()
+  for wall in walls[4..] {
+    for y in wall.top..wall.bottom by 1_000 {
+      for x in [wall.left - 200, wall.right + 200] { places.push(Point { x, y }) }
+    }
+
+    for x in wall.left..wall.right by 1_000 {
+      for y in [wall.top - 200, wall.bottom + 200] { places.push(Point { x, y }) }
+    }
+  }
+
+  places.map(Vector.of)
+}
+
+test "a guest with a wall between them neither reacts to her badge nor moves her" {
+  set_time_limit(120s)
+  plan = each(Weekday.all).plan()
+  var crowd = Crowd(plan.program, hotel.fixed_walls + plan.partitions, plan.start)
+  for _ in 0..5 {
+    run(edit crowd, 12)
+    for post in along_walls(crowd.floor.walls) {
+      expect_walls_to_hide_her(with_her_at(crowd, post))
+    }
+  }
+}
+
+fn expect_walls_to_hide_her(crowd: Crowd) {
+  futures = Convention.all.map(showing => crowd.advanced(showing, Vector(0.0, 1.0)))
+  var is_alone = true
+  for i, place in crowd.floor.guests {
+    if not is_in_sight(crowd.floor.walls, place, crowd.floor.coordinator) {
+      expect futures[0].guests[i] == futures[1].guests[i]
+    } else if crowd.place_of(i).distance_to(crowd.coordinator()) < 2.0 {
+      is_alone = false
+    }
+  }
+
+  if is_alone {
+    expect futures[0].coordinator_velocity == futures[1].coordinator_velocity
+  }
 }
