@@ -6,7 +6,7 @@ import ./vector { Vector }
 // She's carrying a crate of cables, so on her own she's far slower than the guests.
 pub const own_pace = 1.7
 
-// A badge can be read from this many meters away.
+// A badge can be read from this many meters away, but not through a wall.
 pub const reach = 2.0
 
 // Strangers clear a smaller circle, so they're still within reach if she flips back.
@@ -31,8 +31,6 @@ pub fn reaction(guest: Convention, showing: Convention) -> Reaction {
 pub fn response(guest: Body, reaction: Reaction, coordinator: Vector) -> Vector {
   away = guest.place - coordinator
   nearness = nearness_at(away.length())
-  if nearness == 0.0 { return Vector {} }
-
   match reaction {
     :carry => away.with_length(if away.length() < 0.5 { 1.5 } else { -1.2 * nearness })
     :step_aside => {

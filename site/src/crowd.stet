@@ -1,12 +1,12 @@
 // All the guests, walking through their programs a tick at a time, and the coordinator among them.
-import ./badge { Current }
+import ./badge { Current, Reaction }
 import ./floor { Floor, is_fair_move }
 import ./formations
 import ./hotel { Venue }
 import ./schedule { Convention, Session, Ticket, is_guest_list, ticks_per_second }
 import ./steering { Body, Neighbors }
 import ./vector { Vector }
-import ./walls { Step, Wall }
+import ./walls { Step, Wall, is_in_sight }
 import ./wayfinding { Wayfinder }
 
 const tick_seconds = 1.0 / F64(ticks_per_second)
@@ -90,11 +90,18 @@ fn Crowd.body_of(self, guest: Int) -> Body {
   Body { place: @place_of(guest), velocity: @guests[guest].velocity }
 }
 
+// What a guest makes of this badge, if they can read it from where they are.
+fn Crowd.reaction_of(self, guest: Int, showing: Convention) -> Reaction? {
+  if @place_of(guest).distance_to(@coordinator()) >= badge.reach { return none }
+  if not is_in_sight(@floor.walls, @floor.guests[guest], @floor.coordinator) { return none }
+  badge.reaction(@guests[guest].ticket.convention, showing)
+}
+
 // The current that she's in while she shows this badge.
 pub fn Crowd.current(self, showing: Convention) -> Current {
   var colleagues = List<Body>()
-  for i, guest in @guests {
-    if badge.reaction(guest.ticket.convention, showing) == :carry { colleagues.push(@body_of(i)) }
+  for i in 0..@guests.size {
+    if @reaction_of(i, showing) == :carry { colleagues.push(@body_of(i)) }
   }
 
   Current.among(colleagues, @coordinator())
@@ -134,9 +141,12 @@ fn Crowd.steered_guests(self, showing: Convention) -> List<Guest> {
   var steered = List<Guest>()
   for i, guest in @guests {
     session = session_for(@program, guest.ticket, @tick)
-    reaction = badge.reaction(guest.ticket.convention, showing)
     errand = @errand(guest.ticket, @program[session], bodies[i].place)
-    var nudge = badge.response(bodies[i], reaction, coordinator)
+    var nudge = Vector {}
+    if @reaction_of(i, showing) is some(reaction) {
+      nudge = badge.response(bodies[i], reaction, coordinator)
+    }
+
     if nudge != Vector {} and not @program[session].venue.bay_has(bodies[i].place) {
       is_late = @is_running_late(guest.ticket, @program[session], bodies[i].place)
       nudge = badge.pressing_on(nudge, errand, is_late)
