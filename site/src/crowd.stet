@@ -42,7 +42,9 @@ pub type Crowd {
   }
 
 spec fn follows_own_schedule(program: [Session], guest: Guest) -> Bool {
-  0 <= guest.session < program.size and program[guest.session].convention == guest.ticket.convention
+  0 <= guest.session < program.size
+    and program[guest.session].convention == guest.ticket.convention
+    and program[guest.session].track == guest.ticket.track
 }
 
 pub fn Crowd.new(
@@ -92,13 +94,31 @@ fn Crowd.body_of(self, guest: Int) -> Body {
 
 // What a guest makes of this badge, if they can read it from where they are.
 fn Crowd.reaction_of(self, guest: Int, showing: Convention) -> Reaction? {
-  if @place_of(guest).distance_to(@coordinator()) >= badge.reach { return none }
-  if not is_in_sight(@floor.walls, @floor.guests[guest], @floor.coordinator) { return none }
+  claim (result is none) == (not @can_read_badge(guest))
+  claim if result is some(reaction) {
+    (reaction == :carry) == (@guests[guest].ticket.convention == showing)
+  }
+
+  is_near = @place_of(guest).distance_to(@coordinator()) < badge.reach
+  if not is_near or not is_in_sight(@floor.walls, @floor.guests[guest], @floor.coordinator) {
+    return none
+  }
+
   badge.reaction(@guests[guest].ticket.convention, showing)
+}
+
+spec fn Crowd.can_read_badge(self, guest: Int) -> Bool {
+  @place_of(guest).distance_to(@coordinator()) < 2.0
+    and is_in_sight(@floor.walls, @floor.guests[guest], @floor.coordinator)
 }
 
 // The current that she's in while she shows this badge.
 pub fn Crowd.current(self, showing: Convention) -> Current {
+  // Only a colleague who can read her badge ever carries her or holds her up.
+  claim result == Current {} or any i in 0..@guests.size {
+    @guests[i].ticket.convention == showing and @can_read_badge(i)
+  }
+
   var colleagues = List<Body>()
   for i in 0..@guests.size {
     if @reaction_of(i, showing) == :carry { colleagues.push(@body_of(i)) }
@@ -118,6 +138,11 @@ pub fn Crowd.advance(edit self, showing: Convention, heading: Vector) {
       and schedule.current_session(@program, @guests[i].ticket, old @tick) == @guests[i].session
   }
 
+  // A guest learns nothing of the badge but their own reaction to it.
+  claim every i, jostle in (old self).jostles() {
+    identical(@guests[i], (old self).steered(i, jostle, (old self).reaction_of(i, showing)))
+  }
+
   guests = @steered_guests(showing)
   velocity = eased(@coordinator_velocity, @current(showing).carry(heading))
   @floor.move_everyone(guests.map(guest => step_at(guest.velocity)), step_at(velocity))
@@ -135,28 +160,27 @@ pub fn Crowd.advanced(self, showing: Convention, heading: Vector) -> Crowd {
 
 // The guests, once each has checked the schedule and chosen a velocity.
 fn Crowd.steered_guests(self, showing: Convention) -> List<Guest> {
+  jostles = @jostles()
+  List.filled_by(@guests.size, i => @steered(i, jostles[i], @reaction_of(i, showing)))
+}
+
+fn Crowd.jostles(self) -> List<Vector> {
   bodies = List.filled_by(@guests.size, i => @body_of(i))
   neighbors = Neighbors(bodies)
-  coordinator = @coordinator()
-  var steered = List<Guest>()
-  for i, guest in @guests {
-    session = session_for(@program, guest.ticket, @tick)
-    errand = @errand(guest.ticket, @program[session], bodies[i].place)
-    var nudge = Vector {}
-    if @reaction_of(i, showing) is some(reaction) {
-      nudge = badge.response(bodies[i], reaction, coordinator)
-    }
+  bodies.map(body => neighbors.jostle(bodies, body))
+}
 
-    if nudge != Vector {} and not @program[session].venue.bay_has(bodies[i].place) {
-      is_late = @is_running_late(guest.ticket, @program[session], bodies[i].place)
-      nudge = badge.pressing_on(nudge, errand, is_late)
-    }
-
-    wanted = errand + neighbors.jostle(bodies, bodies[i]) + nudge
-    steered.push(Guest { ticket: guest.ticket, session, velocity: eased(guest.velocity, wanted) })
+fn Crowd.steered(self, guest: Int, jostle: Vector, reaction: Reaction?) -> Guest {
+  (ticket, body) = (@guests[guest].ticket, @body_of(guest))
+  session = session_for(@program, ticket, @tick)
+  errand = @errand(ticket, @program[session], body.place)
+  var nudge = reaction.map(kind => badge.response(body, kind, @coordinator())) else Vector {}
+  if nudge != Vector {} and not @program[session].venue.bay_has(body.place) {
+    is_late = @is_running_late(ticket, @program[session], body.place)
+    nudge = badge.pressing_on(nudge, errand, is_late)
   }
 
-  steered
+  Guest { ticket, session, velocity: eased(body.velocity, errand + jostle + nudge) }
 }
 
 fn Crowd.errand(self, ticket: Ticket, session: Session, place: Vector) -> Vector {
