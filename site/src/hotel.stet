@@ -20,6 +20,8 @@ pub const fixed_walls: List<Wall> = [
 ]
 
 pub fn wall(left: i32, top: i32, right: i32, bottom: i32) -> Wall {
+  proved require left < right and top < bottom
+
   Wall { left, top, right, bottom }
 }
 

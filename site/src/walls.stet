@@ -7,8 +7,9 @@ pub const shoulder = 180
 pub data Point { x: Int, y: Int }
 pub data Step { x: Int = 0, y: Int = 0 }
 
-// One of the hotel's own walls, or a movable partition.
-pub data Wall { left: i32, top: i32, right: i32, bottom: i32 }
+// One of the hotel's own walls, or a movable partition. With two edges swapped it would still be
+// painted, but would stop nobody.
+pub data Wall { left: i32, top: i32, right: i32, bottom: i32 } where left < right and top < bottom
 
 // Whether a straight walk stays wholly on one side of the wall.
 fn Wall.is_missed_by(self, from: Point, to: Point) -> Bool {
