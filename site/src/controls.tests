@@ -97,3 +97,11 @@ test "leaving the tab pauses the game, and Start over begins afresh" {
   expect tab.texts(css(".clock time")) == ["8:00 am"] and badge_text(tab) == "Beekeeper"
   expect is_coordinator_at(tab, 12.0, 13.0)
 }
+
+test "the game stays paused while Escape is held down" {
+  tab = start_day()
+  tab.key_down("escape")
+  tab.key_repeat("escape")
+  tab.key_up("escape")
+  expect tab.is_visible(role(:dialog, "Paused"))
+}
