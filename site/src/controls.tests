@@ -105,3 +105,18 @@ test "the game stays paused while Escape is held down" {
   tab.key_up("escape")
   expect tab.is_visible(role(:dialog, "Paused"))
 }
+
+test "a key's repeats never pause, resume or flip" {
+  set_time_limit(120s)
+  tab = start_day()
+  for key in ["enter", "escape", "space", "right"] {
+    for dialogs in [0, 1] {
+      if tab.count(css("dialog")) != dialogs { tab.press("escape") }
+      tab.key_down(key)
+      pressed = (tab.count(css("dialog")), badge_text(tab))
+      tab.key_repeat(key)
+      expect (tab.count(css("dialog")), badge_text(tab)) == pressed
+      tab.key_up(key)
+    }
+  }
+}
