@@ -50,8 +50,13 @@ view Page() {
   </main>
 }
 
+// The Escape that opened it may still be down, and its repeats mustn't close it again.
 view PauseDialog() {
-  <dialog.Dialog aria-label="Paused" on.close={game.resume()}>
+  <dialog.Dialog
+    aria-label="Paused"
+    on.close={game.resume()}
+    on.keydown={if event.repeat and event.key == "Escape" { event.prevent_default() }}
+  >
     <h2>"Paused"</h2>
     <p>"Walk with the arrow keys or WASD, or press where you want to go."</p>
     <shortcuts.Sheet commands={commands}/>
