@@ -1,4 +1,4 @@
-import test_tabs { BrowserTab, TestColor, css, wait }
+import test_tabs { BrowserTab, TestColor, becomes_true, css, wait }
 import ./helpers {
   badge_text, color_at, sit_out_saturday, sit_out_sunday, start_day, wait_for_diagram, win_friday,
 }
@@ -92,6 +92,22 @@ test "a won day survives one last flip, and leads on to the next" {
   tab.reload()
   expect tab.texts(css(".best"))
     == ["Your best: 6 of 6 microphones, {total.to_fixed(1)} s to spare"]
+}
+
+test "on a phone, one last tap on the floor doesn't throw the diagram away" {
+  set_time_limit(120s)
+  tab = start_day()
+  tab.resize(390, 800)
+  tab.set_frame_rate(4)
+  expect becomes_true(90s, () => tab.count(css(".diagram")) == 1)
+  tap_at(tab, 195.0, 360.0)
+  expect tab.count(css(".diagram")) == 1
+}
+
+// Taps a point of the window, whatever is there.
+fn tap_at(tab: BrowserTab, x: F64, y: F64) {
+  tab.finger_down(css("main"), x, y)
+  tab.finger_up()
 }
 
 // Where a talk's microphone is, and how far its marker is moved east to make room for another's.
