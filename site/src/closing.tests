@@ -104,6 +104,24 @@ test "on a phone, one last tap on the floor doesn't throw the diagram away" {
   expect tab.count(css(".diagram")) == 1
 }
 
+test "in each layout, taps leave a new diagram alone, and a second later the buttons work" {
+  set_time_limit(240s)
+  tab = start_day()
+  tab.set_frame_rate(4)
+  expect becomes_true(90s, () => tab.count(css(".diagram")) == 1)
+  for (width, height) in [(320, 568), (800, 360), (1280, 800)] {
+    tab.resize(width, height)
+    for y in 10..height by 30 {
+      tap_at(tab, 100.0, F64(y))
+      expect tab.count(css(".diagram")) == 1
+    }
+  }
+
+  wait(1s)
+  tab.tap("Play again")
+  expect tab.count(css(".diagram")) == 0
+}
+
 // Taps a point of the window, whatever is there.
 fn tap_at(tab: BrowserTab, x: F64, y: F64) {
   tab.finger_down(css("main"), x, y)
