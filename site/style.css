@@ -41,6 +41,7 @@ main {
 
 /* In a short window the panel scrolls, and its buttons stay in view. */
 .choices { position: sticky; bottom: 0; display: grid; gap: 0.5rem; background: var(--night) }
+.choices[inert] button { opacity: 0.4 }
 .choices .primary { min-height: 2.75rem; font-size: 1rem }
 
 .stage {

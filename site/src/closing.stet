@@ -9,9 +9,16 @@ import ./paint/diagram
 import ./run_sheet { RunSheet }
 import ./schedule { time_of_day }
 
-// The focus goes to the heading and not a button, so that one last flip can't dismiss the diagram.
+// One last flip or step mustn't dismiss the diagram. So the focus goes to the heading, and the
+// buttons, which may appear under a finger, wait a moment.
 pub view Summary() {
+  var is_new = true
   live review = game.score.review(game.talks.size, game.weekday.par_seconds)
+
+  task settle {
+    await sleep(1s)
+    @is_new = false
+  }
 
   <hgroup>
     <h1 tabindex="-1" autofocus>{@review.headline}</h1>
@@ -23,7 +30,7 @@ pub view Summary() {
       "For an ovation, reach them all with {game.weekday.par_seconds} s to spare in total."
     </p>
   }
-  <div class="choices">
+  <div class="choices" inert={@is_new}>
     if @review.is_win and game.weekday.next() is some(tomorrow) {
       <button class="primary" on.click={game.brief(tomorrow)}>"On to {tomorrow.label}"</button>
       <button on.click={game.start()}>"Play again"</button>

@@ -107,7 +107,7 @@ fn settle_at(tab: BrowserTab, x: F64, y: F64) {
 pub fn wait_for_diagram(tab: BrowserTab) {
   tab.set_frame_rate(4)
   for _ in 0..30 {
-    if tab.count(css(".diagram")) == 1 { return }
+    if tab.count(css(".is-closing .choices:not([inert])")) == 1 { return }
     wait(5s)
   }
 
