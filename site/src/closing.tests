@@ -144,9 +144,9 @@ test "Saturday's diagram and picture mark all eight microphones" {
     tab,
     [2, 8],
     [
-      Marker(12.0, 2.0, -0.65), Marker(32.0, 24.0, 0.65), Marker(12.0, 24.0, 0.0),
+      Marker(12.0, 2.0, -0.65), Marker(32.0, 24.0, -0.65), Marker(12.0, 24.0, 0.0),
       Marker(32.0, 2.0, 0.0), Marker(22.0, 24.0, 0.0), Marker(22.0, 2.0, 0.0),
-      Marker(12.0, 2.0, 0.65), Marker(32.0, 24.0, -0.65),
+      Marker(12.0, 2.0, 0.65), Marker(32.0, 24.0, 0.65),
     ],
   )
   expect tab.downloads().map(file => file.name) == ["ballroom-saturday.png"]

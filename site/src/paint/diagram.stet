@@ -92,16 +92,20 @@ fn route(brush: Brush, footprints: [Footprint]) {
   brush.write("Start", 0.0, 3.0, "bold 46px {sans}", paper, max_width: 135.0)
 }
 
-// A venue can host several talks, so their markers stand side by side.
 fn microphones(brush: Brush, today: Day, leg: Int?) {
   shown = List.filled_by(today.outcomes.size, i => i).filter(i => leg is none or leg == i)
   for venue in Venue.all {
     here = shown.filter(i => today.talks[i].venue == venue)
     for order, i in here {
-      brush.upright_at(venue.place(Vector(1.3 * (F64(here.size - 1) / 2.0 - F64(order)), 1.0)))
+      brush.upright_at(marker_place(venue, order, here.size))
       marker(brush, i + 1, today.outcomes[i] == :missed)
     }
   }
+}
+
+// A venue can host several talks, so their markers stand side by side.
+fn marker_place(venue: Venue, order: Int, count: Int) -> Vector {
+  venue.place(Vector(1.3 * (F64(count - 1) / 2.0 - F64(order)), 1.0))
 }
 
 fn marker(brush: Brush, number: Int, is_missed: Bool) {
