@@ -103,9 +103,10 @@ fn microphones(brush: Brush, today: Day, leg: Int?) {
   }
 }
 
-// A venue can host several talks, so their markers stand side by side.
+// A venue can host several talks, so their markers stand side by side, in reading order.
 fn marker_place(venue: Venue, order: Int, count: Int) -> Vector {
-  venue.place(Vector(1.3 * (F64(count - 1) / 2.0 - F64(order)), 1.0))
+  along_wall = Vector(venue.forward().y.abs(), venue.forward().x.abs())
+  venue.microphone() + along_wall * (1.3 * (F64(order) - F64(count - 1) / 2.0))
 }
 
 fn marker(brush: Brush, number: Int, is_missed: Bool) {
