@@ -120,3 +120,10 @@ test "a key's repeats never pause, resume or flip" {
     }
   }
 }
+
+test "Space flips the badge while Shift is held" {
+  tab = start_day()
+  tab.key_down("shift")
+  tab.press("space")
+  expect badge_text(tab) == "Magician"
+}
