@@ -127,3 +127,18 @@ test "Space flips the badge while Shift is held" {
   tab.press("space")
   expect badge_text(tab) == "Magician"
 }
+
+test "Shift makes no difference to walking, pausing, resuming or flipping" {
+  tab = start_day()
+  tab.key_down("shift")
+  for key in ["d", "down"] { tab.key_down(key) }
+  wait(1s)
+  for dialogs in [1, 0] {
+    tab.press("escape")
+    expect tab.count(css("dialog")) == dialogs
+  }
+
+  tab.press("space")
+  wait(500ms)
+  expect is_coordinator_at(tab, 13.2, 14.2) and badge_text(tab) == "Magician"
+}
