@@ -18,7 +18,9 @@ var listener = shortcuts.Listener()
 
 fn press_key(event: KeyEvent) {
   if game.phase != :playing { return }
-  match @listener.press(event, commands) {
+
+  // Some players hold Shift as they walk.
+  match @listener.press(KeyEvent { ..event, shift: false }, commands) {
     none => controls.press_key(event)
     some(_) if event.repeat => return
     some(:flip) => game.flip_badge()
