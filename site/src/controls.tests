@@ -55,6 +55,17 @@ test "a second finger flips the badge while the first goes on steering" {
   expect badge_text(tab) == "Magician" and is_coordinator_at(tab, 15.1, 13.0)
 }
 
+test "a finger goes on steering after another has brushed the floor" {
+  tab = start_day()
+  (x, y) = on_canvas(tab, 30.0, 13.0)
+  tab.finger_down(css("canvas"), x, y)
+  tab.finger_down(css("canvas"), 100.0, 500.0, finger: 2)
+  tab.finger_up(finger: 2)
+  tab.finger_move(css("canvas"), x + 40.0, y)
+  wait(2s)
+  expect is_coordinator_at(tab, 15.1, 13.0)
+}
+
 test "each way of flipping the badge flips it just once" {
   tab = start_day()
   expect badge_text(tab) == "Beekeeper"
