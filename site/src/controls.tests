@@ -1,6 +1,8 @@
 // On Friday she starts at (12, 13), and no stream reaches her in the first two and a half seconds.
 import test_tabs { css, role, wait }
-import ./helpers { badge_text, is_coordinator_at, on_canvas, point_at, send_to, start_day }
+import ./helpers {
+  badge_text, color_at, is_coordinator_at, on_canvas, point_at, send_to, start_day,
+}
 
 with test_tabs
 
@@ -64,6 +66,28 @@ test "a finger goes on steering after another has brushed the floor" {
   tab.finger_move(css("canvas"), x + 40.0, y)
   wait(2s)
   expect is_coordinator_at(tab, 15.1, 13.0)
+}
+
+test "any finger on the floor can drag her destination, whichever other has been lifted" {
+  set_time_limit(120s)
+  tab = start_day()
+  (x, y) = on_canvas(tab, 30.0, 13.0)
+  for dragged in 1..=3 {
+    for lifted in 1..=3 {
+      if lifted == dragged { continue }
+      for finger in 1..=3 {
+        tab.finger_down(css("canvas"), 60.0 * F64(finger), 500.0, finger: finger)
+      }
+
+      tab.finger_up(finger: lifted)
+      tab.finger_move(css("canvas"), x, y, finger: dragged)
+      wait(100ms)
+
+      // A white dot marks her destination on the dark carpet.
+      expect color_at(tab, 30.0, 13.0).r > 150
+      tab.cancel_touch()
+    }
+  }
 }
 
 test "each way of flipping the badge flips it just once" {
