@@ -15,7 +15,7 @@ table direction_of(code: Str) -> Vector? {
 }
 
 var held_keys = Set<Text>()
-var dragging_pointer: Int? = none
+var held_pointers = Set<Int>()
 var is_turned = false
 pub var destination: Vector? = none
 
@@ -37,22 +37,20 @@ pub fn release_key(event: KeyEvent) { @held_keys.swap_remove(event.code) }
 
 pub fn press_pointer(event: PointerEvent) {
   if event.button != 0 { return }
-  @dragging_pointer = event.id
+  @held_pointers.add(event.id)
   move_pointer(event)
 }
 
 pub fn move_pointer(event: PointerEvent) {
-  if @dragging_pointer != event.id { return }
+  if not @held_pointers.has(event.id) { return }
   @destination = in_hotel(Vector(event.x, event.y)) * (hotel.width / max(event.width, event.height))
 }
 
-pub fn release_pointer(event: PointerEvent) {
-  if @dragging_pointer == event.id { @dragging_pointer = none }
-}
+pub fn release_pointer(event: PointerEvent) { @held_pointers.swap_remove(event.id) }
 
 pub fn release_all() {
   @held_keys = Set<Text>()
-  @dragging_pointer = none
+  @held_pointers = Set<Int>()
   @destination = none
 }
 
@@ -61,7 +59,7 @@ pub fn release_all() {
 pub fn steer_from(place: Vector) -> Vector {
   if @destination is some(goal) {
     if goal.distance_to(place) > near_enough { return (goal - place).with_length(1.0) }
-    if @dragging_pointer is none { @destination = none }
+    if @held_pointers.is_empty() { @destination = none }
   }
 
   var heading = Vector {}
