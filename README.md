@@ -23,9 +23,9 @@ The proofs are about calls that return. That the game never panics is only teste
 
 **Nobody walks through a partition.**
 
-- Proved: a day's walls are the hotel's and its own partitions, all day. Nobody stands in one, including the coordinator, and no point of anyone's step touches one. Between two ticks, the place given to the painter is on that person's step, to the millimeter, and in no wall. No stride of a guest's trail for the closing diagram touches a wall.
+- Proved: a day's walls are the hotel's and its own partitions, all day, and each has some thickness. Nobody stands in one, including the coordinator, and no point of anyone's step touches one. Between two ticks, the place given to the painter is on that person's step, to the millimeter, and in no wall. No stride of a guest's trail for the closing diagram touches a wall.
 - Checked at run time: a day with a partition on someone's opening spot panics, and doesn't start.
-- Only tested: that people get round walls, and don't just stop at them, and that people, trails and walls are painted at the places given.
+- Only tested: that there's a way round the walls to every venue, from each half-meter square of each day's floor, and that people, trails and walls are painted at the places given.
 
 **The numbers inside and outside the ballroom add up to the guest list.**
 
@@ -35,12 +35,12 @@ The proofs are about calls that return. That the game never panics is only teste
 **Each guest heads for a session on their own convention's schedule.**
 
 - Proved: the session that a guest has chosen is always of their own convention and track, and depends only on the program, their ticket and the time. They choose it at most 15 seconds before it starts, and with 7 seconds to go they've given up any that's earlier in the program.
-- Only tested: that each program is in order of time, and that they walk there. Every guest gets to each of their sessions at most ten seconds late, on all three days, while she drifts, plays to win, blocks a doorway as a stranger, keeps flipping in one, or keeps stepping in front of one guest. The same goes for two corners on Friday.
+- Only tested: that each program is in order of time, and that they walk there. Every guest gets to each of their sessions at most ten seconds late, on all three days, while she drifts, plays to win, blocks a doorway as a stranger, keeps flipping in one, or keeps stepping in front of one guest. The same goes for four corners on Friday. On trips that are drawn at random from the three days, a guest arrives within 17 seconds of being called, even if she's put back in their way at every tick.
 
 **Guests react only to the badge that's showing.**
 
-- Proved: a flip by itself changes nothing in the crowd, and the crowd's next state depends only on its present one, the way she's walking and the badge that's showing at that tick.
-- Only tested: that this state holds no memory of a badge, and that just those within two meters react, in the same tick. So are the reactions: a stream carries a colleague, parts round a stranger, and changes from one to the other at a flip.
+- Proved: a flip by itself changes nothing in the crowd, and the crowd's next state depends only on its present one, the way she's walking and the badge that's showing at that tick. A guest reads that badge just when they're within two meters and have a line of sight to her. They take her for a colleague if it's their own convention's, and otherwise for a stranger. It makes no difference to the steering of any other guest in that tick, and there's no current unless a colleague can read it.
+- Only tested: that this state holds no memory of a badge, that open floor gives a line of sight, and that nothing but her own walking and the current moves her. So are the reactions: a stream carries a colleague, parts round a stranger, and changes from one to the other at a flip.
 
 **A microphone counts only before its talk starts.**
 
@@ -68,8 +68,10 @@ No test listens to the sounds, or reads the words on a canvas.
 
 - Microphones are taken in the order of their talks, and each can be reached as soon as the one before is settled.
 - A missed microphone doesn't end the day.
-- A stranger can slow guests who are between sessions, but can't shut them in. In a doorway or a corner they squeeze past.
+- A stranger can slow guests who are between sessions, but can't shut them in. In a doorway or a corner they squeeze past. She may hold one up for some seconds, but once they're running late they keep their pace, and only sidestep.
+- A badge can't be read through a wall or a partition.
 - A score is saved as soon as the last microphone is settled.
+- The buttons that leave the closing diagram wait a second, so that a last tap can't dismiss it.
 - A day's program is the same each time, so it can be learned and scores can be compared.
 - The game pauses when its window loses the focus.
 

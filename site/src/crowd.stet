@@ -114,7 +114,7 @@ spec fn Crowd.can_read_badge(self, guest: Int) -> Bool {
 
 // The current that she's in while she shows this badge.
 pub fn Crowd.current(self, showing: Convention) -> Current {
-  // Only a colleague who can read her badge ever carries her or holds her up.
+  // There's none unless a colleague can read her badge.
   claim result == Current {} or any i in 0..@guests.size {
     @guests[i].ticket.convention == showing and @can_read_badge(i)
   }
