@@ -176,6 +176,18 @@ test "Sunday's diagram and picture mark all ten microphones" {
   expect tab.downloads().map(file => file.name) == ["ballroom-sunday.png"]
 }
 
+test "every one of Sunday's legs has its tab in view" {
+  set_time_limit(240s)
+  tab = sit_out_sunday()
+  wait_for_diagram(tab)
+  expect_tabs_to_fit(tab, 800, 360)
+}
+
+fn expect_tabs_to_fit(tab: BrowserTab, width: Int, height: Int) {
+  tab.resize(width, height)
+  expect not tab.overflows_horizontally(css("html, [role=tablist], [role=tab]"))
+}
+
 // Checks each microphone on the run sheet, the whole day's diagram, its picture and its own leg.
 // `reached` has their numbers, from 1.
 fn expect_markers(tab: BrowserTab, reached: [Int], markers: [Marker]) {
