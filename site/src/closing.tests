@@ -181,6 +181,8 @@ test "every one of Sunday's legs has its tab in view" {
   tab = sit_out_sunday()
   wait_for_diagram(tab)
   expect_tabs_to_fit(tab, 800, 360)
+  for width in 320..=1280 by 120 { expect_tabs_to_fit(tab, width, 600) }
+  for width in 568..=928 by 120 { expect_tabs_to_fit(tab, width, 320) }
 }
 
 fn expect_tabs_to_fit(tab: BrowserTab, width: Int, height: Int) {
