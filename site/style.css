@@ -179,16 +179,17 @@ canvas {
   display: grid;
   grid-template: auto 1fr auto / minmax(0, 1fr);
   align-self: center;
-  height: min(100%, (100vw - 22.5rem) * 26 / 44 + 8.5rem);
+  height: min(100%, max(26rem, (100vw - 22.5rem) * 26 / 44 + 8.5rem));
   min-width: 0;
   margin: 0;
   padding: 0.5rem 1rem;
 }
 
-.diagram header { display: flex; align-items: center; gap: 0.5rem; margin-inline: 0.5rem }
-.diagram header > button { flex: none }
-.diagram [role="tablist"] { flex: 1; gap: 0; min-width: 0 }
-.diagram [role="tab"] { padding-inline: 0.9rem }
+/* A row of tabs has no scrollbar, so they close up to stay in view. */
+.diagram header { display: flex; flex-wrap: wrap-reverse; align-items: center; gap: 0 0.5rem; margin-inline: 0.5rem }
+.diagram header > button { flex: none; margin-inline-start: auto }
+.diagram [role="tablist"] { flex: 1 1 auto; gap: 0; min-width: 0; max-width: 32rem }
+.diagram [role="tab"] { flex: 1 0 auto; justify-content: center; padding-inline: 0.25rem }
 .diagram .stage { padding: 0 }
 .diagram canvas { border-radius: 0.5rem }
 .diagram figcaption { margin: 0; font-size: 0.85rem; text-align: center }
@@ -260,8 +261,8 @@ canvas {
   .name-tag strong { font-size: 1.4rem }
 
   .diagram { height: min(100dvh, 100vw * 44 / 26 + 9rem); padding: 0.5rem; gap: 0.5rem }
-  .diagram header { flex-direction: column-reverse; align-items: stretch; gap: 0; margin: 0 }
-  .diagram [role="tablist"] { flex: none; justify-content: space-between }
-  .diagram [role="tab"] { padding-inline: 0.5rem }
+  .diagram header { margin: 0 }
+  .diagram header > button { flex: 1 }
+  .diagram [role="tablist"] { flex-basis: 100%; max-width: none }
   dialog footer { flex-direction: column-reverse; align-items: stretch }
 }
