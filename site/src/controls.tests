@@ -1,5 +1,5 @@
 // On Friday she starts at (12, 13), and no stream reaches her in the first two and a half seconds.
-import test_tabs { css, role, wait }
+import test_tabs { becomes_true, css, role, wait }
 import ./helpers {
   badge_text, color_at, is_coordinator_at, on_canvas, point_at, send_to, start_day,
 }
@@ -35,6 +35,28 @@ test "she walks to where the player pressed, and ignores a pointer that only pas
   point_at(tab, 3.0, 3.0)
   wait(2s)
   expect is_coordinator_at(tab, 13.5, 14.0)
+}
+
+test "a press behind Saturday's partition takes her round its end, also on an upright phone" {
+  set_time_limit(120s)
+  (width, height) = each((1280, 800), (390, 800))
+  tab = start_day(label: "Saturday")
+  tab.resize(width, height)
+  send_to(tab, 22.0, 15.0)
+  var has_passed_end = false
+  expect becomes_true(11s, () => {
+    has_passed_end = has_passed_end or is_coordinator_at(tab, 27.0, 11.0)
+    is_coordinator_at(tab, 22.0, 15.0)
+  })
+
+  expect has_passed_end and badge_text(tab) == "Beekeeper"
+}
+
+test "the keys don't look for a way round, so she stops against a partition" {
+  tab = start_day(label: "Saturday")
+  tab.key_down("left")
+  wait(8s)
+  expect is_coordinator_at(tab, 27.4, 15.0)
 }
 
 test "an interrupted touch stops her" {
