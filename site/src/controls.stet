@@ -1,9 +1,8 @@
 // Which way the player is asking the coordinator to walk.
+import ./course { Course }
 import ./hotel
 import ./vector { Vector }
-
-// She counts as having arrived this many meters from where the player pointed.
-const near_enough = 0.3
+import ./walls { Point, Wall }
 
 // Keys go by their place on the keyboard, so WASD works on any layout and with Caps Lock on.
 table direction_of(code: Str) -> Vector? {
@@ -17,7 +16,9 @@ table direction_of(code: Str) -> Vector? {
 var held_keys = Set<Text>()
 var held_pointers = Set<Int>()
 var is_turned = false
-pub var destination: Vector? = none
+var course: Course? = none
+
+pub live destination = @course.map(chosen => Vector.of(chosen.destination))
 
 // On a tall screen the hotel is drawn with its axes swapped, so input has to be swapped back.
 pub fn set_turned(turned: Bool) { @is_turned = turned }
@@ -30,20 +31,21 @@ pub fn press_key(event: KeyEvent) {
   if direction_of(event.code) is none or event.ctrl or event.meta or event.alt { return }
   event.prevent_default()
   @held_keys.add(event.code)
-  @destination = none
+  @course = none
 }
 
 pub fn release_key(event: KeyEvent) { @held_keys.swap_remove(event.code) }
 
-pub fn press_pointer(event: PointerEvent) {
+pub fn press_pointer(event: PointerEvent, walls: [Wall]) {
   if event.button != 0 { return }
   @held_pointers.add(event.id)
-  move_pointer(event)
+  move_pointer(event, walls)
 }
 
-pub fn move_pointer(event: PointerEvent) {
+pub fn move_pointer(event: PointerEvent, walls: [Wall]) {
   if not @held_pointers.has(event.id) { return }
-  @destination = in_hotel(Vector(event.x, event.y)) * (hotel.width / max(event.width, event.height))
+  pressed = in_hotel(Vector(event.x, event.y)) * (hotel.width / max(event.width, event.height))
+  @course = Course(walls, pressed.to_point())
 }
 
 pub fn release_pointer(event: PointerEvent) { @held_pointers.swap_remove(event.id) }
@@ -51,15 +53,15 @@ pub fn release_pointer(event: PointerEvent) { @held_pointers.swap_remove(event.i
 pub fn release_all() {
   @held_keys = Set<Text>()
   @held_pointers = Set<Int>()
-  @destination = none
+  @course = none
 }
 
 // Once she has arrived, the destination is forgotten, so that she doesn't fight a stream to get
 // back.
-pub fn steer_from(place: Vector) -> Vector {
-  if @destination is some(goal) {
-    if goal.distance_to(place) > near_enough { return (goal - place).with_length(1.0) }
-    if @held_pointers.is_empty() { @destination = none }
+pub fn steer_from(place: Point) -> Vector {
+  if @course is some(course) {
+    if course.heading(place) is some(onward) { return onward }
+    if @held_pointers.is_empty() { @course = none }
   }
 
   var heading = Vector {}

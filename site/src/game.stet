@@ -22,6 +22,7 @@ pub var weekday = Weekday.friday
 pub var scene = demonstration(:friday)
 
 pub live showing = @scene.day.showing
+pub live walls = @scene.day.crowd.floor.walls
 pub live talks = @scene.day.talks
 pub live outcomes = @scene.day.outcomes
 pub live score = Score.of(@outcomes)
@@ -82,7 +83,7 @@ task keep_time {
 
 fn play(seconds: F64) {
   (settled_before, left_before) = (@outcomes.size, @seconds_left)
-  @scene.run(seconds, today => Move { heading: controls.steer_from(today.crowd.coordinator()) })
+  @scene.run(seconds, today => Move { heading: controls.steer_from(today.crowd.floor.coordinator) })
 
   for outcome in @outcomes[settled_before..] { sound.verdict(outcome) }
   if @seconds_left != left_before and @seconds_left is 1..=3 { sound.countdown() }

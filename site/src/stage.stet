@@ -9,9 +9,9 @@ const right_button = 2
 
 fn keep_painting(canvas: HTMLCanvasElement) {
   _ = sharpen(canvas)
-  var painter = Painter(canvas, game.scene.day.crowd.floor.walls)
+  var painter = Painter(canvas, game.walls)
   loop {
-    if sharpen(canvas) { painter = Painter(canvas, game.scene.day.crowd.floor.walls) }
+    if sharpen(canvas) { painter = Painter(canvas, game.walls) }
     controls.set_turned(canvas.height > canvas.width)
     painter.paint(game.scene, controls.destination)
     _ = await Window.next_frame()
@@ -24,8 +24,8 @@ pub view Stage() {
     role="img"
     aria-label="The ballroom"
     on.mount={await keep_painting(element)}
-    on.pointerdown={if game.phase == :playing { controls.press_pointer(event) }}
-    on.pointermove={controls.move_pointer(event)}
+    on.pointerdown={if game.phase == :playing { controls.press_pointer(event, game.walls) }}
+    on.pointermove={controls.move_pointer(event, game.walls)}
     on.pointerup={controls.release_pointer(event)}
     on.pointercancel={controls.release_all()}
     on.mousedown={if event.button == right_button { game.flip_badge() }}
