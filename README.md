@@ -21,11 +21,20 @@ It's a web page written in Stet, and Stet's pages are experimental. It has only 
 
 The proofs are about calls that return. That the game never panics is only tested. No proof covers what's painted, or what the page shows.
 
-**Nobody walks through a partition.**
+**Nobody walks through a partition, whatever is pressed.**
 
 - Proved: a day's walls are the hotel's and its own partitions, all day, and each has some thickness. Nobody stands in one, including the coordinator, and no point of anyone's step touches one. Between two ticks, the place given to the painter is on that person's step, to the millimeter, and in no wall. No stride of a guest's trail for the closing diagram touches a wall.
 - Checked at run time: a day with a partition on someone's opening spot panics, and doesn't start.
 - Only tested: that there's a way round the walls to every venue, from each half-meter square of each day's floor, and that people, trails and walls are painted at the places given.
+
+**In an empty hotel, one press gets her to any place where she can stand, from any other.**
+
+She walks straight if the line is open, and otherwise goes round the partitions and through the doorways. That takes at most a fifth longer than the shortest way, plus a second. If a stream carries her off, she goes on from where she is. A press never flips her badge or looks for a stream. A press on a wall or outside the hotel means the nearest place where she can stand, and her dot shows there. Dragging works the same way, and the keys only ever walk her the way that they point.
+
+- Proved: her destination is inside the hotel and clear of every wall, and it's the very place that was pressed if she can stand there.
+- Only tested: that she gets there. On each day's floor she's timed against a string that's pulled tight round the walls, between every two of the spots that hug a wall's corner or the middle of its face, and between places drawn at random. The same goes for lines that only just clear two of the corners.
+- Only tested: that the destination is the nearest such place, that an open line is walked straight, that she keeps to one of two equal ways, and that she comes back from a stream. Page tests press and drag, also on an upright phone, and look for her and her dot.
+- Measured by hand: that a drag stays smooth. Finding the way takes about a quarter of a millisecond for each move of a finger.
 
 **The numbers inside and outside the ballroom add up to the guest list.**
 
@@ -81,7 +90,7 @@ It's all in site/src. The steering only proposes steps, in floating point. `floo
 
 | Part | Files |
 |-|-|
-| Rules with claims | `walls`, `floor`, `schedule`, `crowd`, `day`, `score`, `record_book` |
+| Rules with claims | `walls`, `floor`, `schedule`, `crowd`, `course`, `day`, `score`, `record_book` |
 | How people move | `wayfinding`, `formations`, `steering`, `badge`, `understudy` |
 | The hotel and its three days | `hotel`, `weekend` |
 | Time and history, also with claims | `playback`, `journal` |

@@ -1,5 +1,5 @@
 // On Friday she starts at (12, 13), and no stream reaches her in the first two and a half seconds.
-import test_tabs { becomes_true, css, role, wait }
+import test_tabs { BrowserTab, becomes_true, css, role, wait }
 import ./helpers {
   badge_text, color_at, is_coordinator_at, on_canvas, point_at, send_to, start_day,
 }
@@ -50,6 +50,46 @@ test "a press behind Saturday's partition takes her round its end, also on an up
   })
 
   expect has_passed_end and badge_text(tab) == "Beekeeper"
+}
+
+test "a press on a wall or a sign puts the dot beside it, and it goes once she has stopped there" {
+  set_time_limit(120s)
+  ((x, y), (dot_x, dot_y), seconds) =
+    each(((27.1, 20.0), (27.33, 20.0), 7), ((32.0, 25.5), (32.0, 24.82), 9))
+  tab = start_day(label: "Saturday")
+  tab.resize(1280, 800, pixel_ratio: 2.0)
+  send_to(tab, x, y)
+  wait(100ms)
+
+  // She'll stand on the dot itself, so this goes by the ring round it.
+  expect has_dot_at(tab, dot_x, dot_y) and has_dot_at(tab, dot_x + 0.35, dot_y)
+  wait(1s * seconds - 100ms)
+  expect is_coordinator_at(tab, dot_x, dot_y) and not has_dot_at(tab, dot_x + 0.35, dot_y)
+}
+
+// The dot is nearly white, and the floor is dark, even where her badge lights it.
+fn has_dot_at(tab: BrowserTab, x: F64, y: F64) -> Bool { color_at(tab, x, y).b > 150 }
+
+test "a drag finds its way as a press does, also on an upright phone" {
+  set_time_limit(120s)
+  (width, height) = each((1280, 800), (390, 800))
+  tab = start_day(label: "Saturday")
+  tab.resize(width, height, pixel_ratio: 2.0)
+  start = on_canvas(tab, 33.0, 15.0)
+  tab.finger_down(css("canvas"), start.0, start.1)
+
+  // It goes off the canvas, onto the partition, and then behind it.
+  for (x, y, dot_x, dot_y) in [
+    (29.0, 26.4, 29.0, 24.82), (26.9, 20.0, 26.67, 20.0), (26.0, 13.0, 26.0, 13.0),
+  ] {
+    (left, top) = on_canvas(tab, x, y)
+    tab.finger_move(css("canvas"), left, top)
+    wait(100ms)
+    expect has_dot_at(tab, dot_x, dot_y)
+  }
+
+  wait(7s)
+  expect is_coordinator_at(tab, 26.0, 13.0)
 }
 
 test "the keys don't look for a way round, so she stops against a partition" {

@@ -3,6 +3,7 @@
 
 // Nobody's center comes this close to a wall.
 pub const shoulder = 180
+pub const closest_approach = shoulder + 1
 
 pub data Point { x: Int, y: Int }
 pub data Step { x: Int = 0, y: Int = 0 }
@@ -23,11 +24,17 @@ pub fn is_clear(walls: [Wall], from: Point, to: Point) -> Bool {
   walls.all(wall => wall.is_missed_by(from, to))
 }
 
-// Whether all four corners of the wall are on one side of the line through two places.
-fn Wall.is_beside(self, from: Point, to: Point) -> Bool {
+// The lines that run `margin` outside the wall's faces.
+pub fn Wall.x_edges(self, margin: Int) -> List<Int> { [@left - margin, @right + margin] }
+pub fn Wall.y_edges(self, margin: Int) -> List<Int> { [@top - margin, @bottom + margin] }
+
+// Whether the wall, and a margin all round it, is on one side of the line through two places.
+fn Wall.is_beside(self, from: Point, to: Point, margin: Int = 0) -> Bool {
+  (left, right) = (@left - margin, @right + margin)
+  (top, bottom) = (@top - margin, @bottom + margin)
   sides = [
-    side_of(from, to, @left, @top), side_of(from, to, @right, @top),
-    side_of(from, to, @left, @bottom), side_of(from, to, @right, @bottom),
+    side_of(from, to, left, top), side_of(from, to, right, top),
+    side_of(from, to, left, bottom), side_of(from, to, right, bottom),
   ]
   sides.all(side => side > 0) or sides.all(side => side < 0)
 }
@@ -39,6 +46,15 @@ fn side_of(from: Point, to: Point, x: Int, y: Int) -> Int {
 // Whether a line can be drawn between two places. Unlike a person, it may shave a corner.
 pub fn is_in_sight(walls: [Wall], from: Point, to: Point) -> Bool {
   walls.all(wall => wall.is_missed_by(from, to) or wall.is_beside(from, to))
+}
+
+// Whether there's room to walk the straight line between two places. That takes many steps, so it
+// may slant past a wall that `is_clear` wouldn't let a single step pass. It has to clear each
+// corner by a whole millimeter, or a step that's rounded could catch there for good.
+pub fn is_open(walls: [Wall], from: Point, to: Point) -> Bool {
+  walls.all(
+    wall => wall.is_missed_by(from, to) or wall.is_beside(from, to, margin: closest_approach)
+  )
 }
 
 // Where a step ends. Someone who meets a wall slides along it, and in a corner they stay put.
