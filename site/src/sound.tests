@@ -1,4 +1,4 @@
-import test_tabs
+import test_tabs { open_tab }
 import ./helpers { badge_text, start_day }
 
 with test_tabs
@@ -10,6 +10,13 @@ test "Space still flips the badge after Mute is clicked, and the choice is remem
   tab.press("space")
   expect badge_text(tab) == "Magician"
   tab.reload()
+  tab.click("Open the doors")
+  expect tab.attribute("Mute", "aria-pressed") == "true"
+}
+
+test "the game can be muted before the doors are opened" {
+  tab = open_tab("/")
+  tab.click("Mute")
   tab.click("Open the doors")
   expect tab.attribute("Mute", "aria-pressed") == "true"
 }
