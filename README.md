@@ -9,6 +9,7 @@ There are three days, with 320 to 480 guests, and each takes about two minutes o
 | Walk | Arrows or WASD | Press where you want to go, or drag |
 | Flip your badge | Space | Press the badge, or right-click the floor |
 | Pause | Escape | Press the pause button |
+| Mute | Tab to the speaker, then Enter | Press the speaker, on the opening screen, beside the clock or in the pause dialog |
 
 It's a web page written in Stet, and Stet's pages are experimental. It has only been tried in Chromium.
 

@@ -73,6 +73,7 @@ canvas {
 
 .is-briefing h1 { font-size: 2.4rem; line-height: 1.05 }
 .is-briefing h1 span { display: block }
+.is-briefing .choices { grid-template-columns: 1fr auto; align-items: center }
 
 .instructions { display: grid; gap: 0.6rem; padding: 0; font-size: 0.85rem }
 .instructions li { display: grid; grid-template-columns: 1.75rem 1fr; margin: 0 }

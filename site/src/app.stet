@@ -5,6 +5,7 @@ import ./closing { Diagram, Summary }
 import ./controls
 import ./desk { Desk }
 import ./game
+import ./sound { MuteButton }
 import ./stage { Stage }
 
 type Shortcut = flip | pause
@@ -59,7 +60,7 @@ view PauseDialog() {
     on.close={game.resume()}
     on.keydown={if event.repeat and event.key == "Escape" { event.prevent_default() }}
   >
-    <h2>"Paused"</h2>
+    <header><h2>"Paused"</h2><MuteButton/></header>
     <p>"Walk with the arrow keys or WASD, or press where you want to go."</p>
     <shortcuts.Sheet commands={commands}/>
     <footer>

@@ -4,6 +4,7 @@ import widgets/shortcuts { KeyCaps }
 import widgets/tabs
 import ./game
 import ./records
+import ./sound { MuteButton }
 import ./weekend { Weekday }
 
 pub view Briefing() {
@@ -19,6 +20,7 @@ pub view Briefing() {
   <DayPicker/>
   <div class="choices">
     <button class="primary" autofocus on.click={game.start()}>"Open the doors"</button>
+    <MuteButton/>
   </div>
 }
 
