@@ -6,7 +6,13 @@ import ./controls
 import ./desk { Desk }
 import ./game
 import ./sound { MuteButton }
+import ./speaker { BrowserSpeaker, Speaker }
 import ./stage { Stage }
+
+with Speaker = BrowserSpeaker {}
+
+// Every sound goes through the one function that heeds Mute.
+claim never uses Speaker except [sound.play]
 
 type Shortcut = flip | pause
 

@@ -4,9 +4,7 @@ import icons { Icon }
 import storage
 import ./day { Outcome }
 import ./schedule { Convention }
-
-// A browser allows sound only after a click or a key press, so this is made for the first note.
-var audio: AudioContext? = none
+import ./speaker { Speaker }
 
 live is_muted = storage.slot("ballroom-muted", false)
 
@@ -39,19 +37,8 @@ pub fn verdict(outcome: Outcome) {
 pub fn countdown() { play([880.0], :sine, 0.07) }
 
 fn play(frequencies: [F64], shape: OscillatorType, loudness: F64) {
-  if @is_muted.value { return }
-  if @audio is none and window.supports("AudioContext") { @audio = AudioContext() }
-  context = @audio else return
+  claim before Speaker.play(_, _, _) { not @is_muted.value }
 
-  for i, frequency in frequencies {
-    start = context.current_time + 0.06 * F64(i)
-    tone = OscillatorNode(context, frequency: frequency, type: shape)
-    volume = GainNode(context)
-    volume.gain.set_value_at_time(loudness, start)
-    volume.gain.exponential_ramp_to_value_at_time(0.001, start + 0.3)
-    tone.connect(volume)
-    volume.connect(context.destination)
-    tone.start(start)
-    tone.stop(start + 0.3)
-  }
+  if @is_muted.value { return }
+  Speaker.play(frequencies, shape, loudness)
 }

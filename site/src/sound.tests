@@ -1,5 +1,7 @@
+import browser
 import test_tabs { BrowserTab, css, open_tab, wait }
-import ./helpers { badge_text, start_day }
+import ./helpers { badge_text, reach_first_microphone, start_day }
+import ./speaker { Speaker }
 
 with test_tabs
 
@@ -63,4 +65,63 @@ fn expect_three_toggles(tab: BrowserTab, mute: Str, go_on: Str, width: Int) {
     wait(250ms)
     expect is_on(tab, mute) != was_on and tab.attribute(css("main"), "class") == phase
   }
+}
+
+// Notes each sound that leaves the game, and when.
+type Listener { heard: List<(Literal, Moment)> = [] }
+
+Listener is Speaker {
+  fn play(edit self, frequencies: [F64], _shape: OscillatorType, loudness: F64) {
+    if loudness > 0.0 { @heard.push((name_of(frequencies), Clock.now())) }
+  }
+}
+
+fn name_of(frequencies: [F64]) -> Literal {
+  match frequencies.map(frequency => frequency.to_int_clamped(0, 20_000)) {
+    [196, 208] => "buzz"
+    [1175, 1568, 2093] => "sparkle"
+    [880] => "beep"
+    [523, 659, 784, 1047] => "fanfare"
+    [233, 185, 147] => "groan"
+    else => "something else"
+  }
+}
+
+// Each sound, at its nearest second from the first.
+fn Listener.log(self) -> List<Text> {
+  @heard.map(((name, time)) => "{name} at {((time - @heard[0].1).ms() + 500) / 1000}")
+}
+
+test "a muted game is silent, until Mute is turned off in the pause dialog"
+    with Speaker = Listener {} {
+  set_time_limit(120s)
+  tab = open_tab("/")
+  tab.set_frame_rate(10)
+  tab.click("Mute")
+  wait(1s)
+  expect tab.is_visible("Open the doors")
+  tab.click("Open the doors")
+  tab.press("space")
+  wait(17s)
+  expect tab.count(css(".missed")) == 1 and Speaker.log() == []
+
+  tab.click("Pause")
+  expect is_on(tab, dialog_mute)
+  tab.click(css(dialog_mute))
+  wait(1s)
+  expect tab.is_visible("Resume") and Speaker.log() == []
+  tab.click("Resume")
+  tab.press("space")
+  expect Speaker.log() == ["buzz at 0"]
+}
+
+test "a reached microphone sounds, unless the game has been muted during play"
+    with Speaker = Listener {} {
+  set_time_limit(120s)
+  mutes = each(false, true)
+  tab = start_day()
+  if mutes { tab.click("Mute") }
+  reach_first_microphone(tab)
+  expect Speaker.heard.map(sound => sound.0)
+    == if mutes { ["buzz"] } else { ["buzz", "sparkle", "fanfare"] }
 }
