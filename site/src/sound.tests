@@ -67,16 +67,16 @@ fn expect_three_toggles(tab: BrowserTab, mute: Str, go_on: Str, width: Int) {
   }
 }
 
-// Notes each sound that leaves the game, and when.
-type Listener { heard: List<(Literal, Moment)> = [] }
+// Notes each sound that leaves the game.
+type Listener { heard: List<Text> = [] }
 
 Listener is Speaker {
   fn play(edit self, frequencies: [F64], _shape: OscillatorType, loudness: F64) {
-    if loudness > 0.0 { @heard.push((name_of(frequencies), Clock.now())) }
+    if loudness > 0.0 { @heard.push(name_of(frequencies)) }
   }
 }
 
-fn name_of(frequencies: [F64]) -> Literal {
+fn name_of(frequencies: [F64]) -> Text {
   match frequencies.map(frequency => frequency.to_int_clamped(0, 20_000)) {
     [196, 208] => "buzz"
     [1175, 1568, 2093] => "sparkle"
@@ -85,11 +85,6 @@ fn name_of(frequencies: [F64]) -> Literal {
     [233, 185, 147] => "groan"
     else => "something else"
   }
-}
-
-// Each sound, at its nearest second from the first.
-fn Listener.log(self) -> List<Text> {
-  @heard.map(((name, time)) => "{name} at {((time - @heard[0].1).ms() + 500) / 1000}")
 }
 
 test "a muted game is silent, until Mute is turned off in the pause dialog"
@@ -103,16 +98,16 @@ test "a muted game is silent, until Mute is turned off in the pause dialog"
   tab.click("Open the doors")
   tab.press("space")
   wait(17s)
-  expect tab.count(css(".missed")) == 1 and Speaker.log() == []
+  expect tab.count(css(".missed")) == 1 and Speaker.heard == []
 
   tab.click("Pause")
   expect is_on(tab, dialog_mute)
   tab.click(css(dialog_mute))
   wait(1s)
-  expect tab.is_visible("Resume") and Speaker.log() == []
+  expect tab.is_visible("Resume") and Speaker.heard == []
   tab.click("Resume")
   tab.press("space")
-  expect Speaker.log() == ["buzz at 0"]
+  expect Speaker.heard == ["buzz"]
 }
 
 test "a reached microphone sounds, unless the game has been muted during play"
@@ -122,6 +117,24 @@ test "a reached microphone sounds, unless the game has been muted during play"
   tab = start_day()
   if mutes { tab.click("Mute") }
   reach_first_microphone(tab)
-  expect Speaker.heard.map(sound => sound.0)
-    == if mutes { ["buzz"] } else { ["buzz", "sparkle", "fanfare"] }
+  expect Speaker.heard == if mutes { ["buzz"] } else { ["buzz", "sparkle", "fanfare"] }
+}
+
+test "the countdown beeps with 3, 2 and 1 seconds left, for each talk" with Speaker = Listener {} {
+  set_time_limit(120s)
+  tab = start_day()
+  tab.press("space")
+
+  // The test's clock can be a second behind the page's during a long wait, so this takes short
+  // ones, each from half a second before a whole second to half a second after.
+  var log = List<Text>()
+  for second in 0..=31 {
+    wait(if second == 0 { 400ms } else { 1s })
+    log += Speaker.heard[log.size..].map(name => "{name} at {second}")
+  }
+
+  expect log == [
+    "buzz at 0", "sparkle at 0", "beep at 13", "beep at 14", "beep at 15", "groan at 16",
+    "beep at 27", "beep at 28", "beep at 29", "groan at 30",
+  ]
 }
