@@ -1,8 +1,10 @@
 import test_tabs { BrowserTab, TestColor, becomes_true, css, wait }
+import ./digits { digits_at }
 import ./helpers {
   badge_text, color_at, sit_out_saturday, sit_out_sunday, start_day, wait_for_diagram, win_friday,
 }
 import ./picture { saved_picture }
+import ./vector { Vector }
 
 with test_tabs
 
@@ -134,7 +136,7 @@ data Marker { x: F64, y: F64, shift: F64 }
 fn Marker.new(x: F64, y: F64, shift: F64) -> Marker { Marker { x, y, shift } }
 
 test "Saturday's diagram and picture mark all eight microphones" {
-  set_time_limit(240s)
+  set_time_limit(480s)
   tab = sit_out_saturday()
   wait_for_diagram(tab)
   expect tab.texts(css(".score")) == ["2 of 8 microphones, 30.0 s to spare"]
@@ -151,7 +153,16 @@ test "Saturday's diagram and picture mark all eight microphones" {
   )
   expect tab.downloads().map(file => file.name) == ["ballroom-saturday.png"]
 
+  // The last leg is showing now. Its marker keeps its number, though it's the only one.
+  tab.resize(2000, 1200, pixel_ratio: 2.0)
+  expect number_at(32.0, 24.0, 0.03, (x, y) => color_at(tab, x, y)) == "8"
+  tab.click("Whole day")
+  expect [(11.35, 2.0), (12.65, 2.0), (31.35, 24.0), (32.65, 24.0)].map(
+    place => number_at(place.0, place.1, 0.03, (x, y) => color_at(tab, x, y))
+  ) == ["1", "7", "2", "8"]
+
   // These are the last 80 on the guest list, going from the Crystal Stage to the Mirror Stage.
+  tab.resize(1280, 800)
   tab.click("1")
   expect flow_at(tab, 22.2, 8.5) == "magicians"
 }
@@ -203,6 +214,8 @@ fn expect_markers(tab: BrowserTab, reached: [Int], markers: [Marker]) {
     expect mark_at(marker.x + marker.shift, marker.y, (x, y) => color_at(tab, x, y)) == verdicts[i]
     expect mark_at(marker.x + marker.shift, marker.y, (x, y) => whole_day.color_at(x, y))
       == verdicts[i]
+    expect number_at(marker.x + marker.shift, marker.y, 0.02, (x, y) => whole_day.color_at(x, y))
+      == "{i + 1}"
   }
 
   for i, marker in markers {
@@ -225,4 +238,15 @@ fn mark_at(x: F64, y: F64, look: fn(F64, F64) -> TestColor) -> Mark {
   } else {
     :absent
   }
+}
+
+// A marker's number is white on green, or red on white.
+fn number_at(x: F64, y: F64, grain: F64, look: fn(F64, F64) -> TestColor) -> Text {
+  is_white_on_green = mark_at(x, y, look) == :reached
+  digits_at(
+    Vector(x, y),
+    0.46,
+    grain,
+    place => (look(place.x, place.y).b > 160) == is_white_on_green,
+  )
 }

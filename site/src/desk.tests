@@ -1,5 +1,7 @@
 import test_tabs { BrowserTab, becomes_true, css, wait }
+import ./digits { digits_at }
 import ./helpers { color_at, reach_first_microphone, send_to, start_day }
+import ./vector { Vector }
 
 with test_tabs
 
@@ -21,6 +23,28 @@ test "the first talk counts down, and is missed at the time on the run sheet" {
   wait(1s)
   expect results(tab) == ["Missed", "14 s"] and tab.texts(css(".clock time")) == ["9:20 am"]
   expect tab.texts(css(".next small")) == ["10:30 am, Rose Stage"]
+}
+
+test "the next microphone's ring has the same seconds as the run sheet" {
+  set_time_limit(180s)
+  tab = start_day()
+  tab.press("space")
+  tab.set_frame_rate(4)
+  tab.resize(1280, 800, pixel_ratio: 2.0)
+  wait(5400ms)
+  expect ring_at(tab, 32.0, 24.0) == "11" and results(tab) == ["11 s"]
+  wait(10s)
+  expect ring_at(tab, 32.0, 24.0) == "1" and results(tab) == ["1 s"]
+  wait(1s)
+  expect ring_at(tab, 12.0, 2.0) == "14" and results(tab) == ["Missed", "14 s"]
+}
+
+// The seconds are in white, to the right of a picture of a microphone.
+fn ring_at(tab: BrowserTab, x: F64, y: F64) -> Text {
+  digits_at(Vector(x + 0.2, y), 0.56, 0.035, place => {
+    color = color_at(tab, place.x, place.y)
+    min(color.g, color.b) > 160
+  })
 }
 
 test "a ride reaches the first microphone early, and the beacon moves on to the second" {
