@@ -34,7 +34,7 @@ She walks straight if the line is open, and otherwise goes round the partitions 
 
 - Proved: her destination is inside the hotel and clear of every wall, and it's the very place that was pressed if she can stand there.
 - Only tested: that she gets there. On each day's floor she's timed against a string that's pulled tight round the walls, between every two of the spots that hug a wall's corner or the middle of its face, and between places drawn at random. The same goes for lines that only just clear two of the corners.
-- Only tested: that the destination is the nearest such place, that an open line is walked straight, that she keeps to one of two equal ways, and that she comes back from a stream. Page tests press and drag, also on an upright phone, and look for her and her dot.
+- Only tested: that the destination is the nearest such place, that an open line is walked straight, that she keeps to one of two equal ways, and that she comes back from a stream. So is turning a press on the screen into a place: page tests press and drag, also on an upright phone, and look for her and her dot.
 - Measured by hand: that a drag stays smooth. Finding the way takes about a quarter of a millisecond for each move of a finger.
 
 **The numbers inside and outside the ballroom add up to the guest list.**
@@ -65,14 +65,27 @@ She walks straight if the line is open, and otherwise goes round the partitions 
 **The closing diagram shows the day's flows, with her route on top.**
 
 - Proved: the route that's recorded has her place and her badge after every tick.
-- Only tested: the rest. Page tests finish all three days, and read pixels of the diagram and of the saved picture. On Saturday and Sunday they check each microphone's marker, but not the number on it.
+- Only tested: the rest. Page tests finish all three days, and read pixels of the diagram and of the saved picture. On Saturday and Sunday they check each microphone's marker.
+
+**The numbers on a canvas agree with the run sheet.**
+
+- Only tested, by reading digits from pixels: the seconds in the ring, at three moments on Friday, the number on every marker in Saturday's and Sunday's saved pictures, and four of Saturday's on the screen. The reader knows the digits of DejaVu Sans and Liberation Sans, and may misread another system font.
+
+**A muted game makes no sound.**
+
+Mute is one setting, which the browser keeps. Using it neither starts nor resumes a day, and the focus begins on "Open the doors" and on "Resume". A tone that has already begun dies away, within half a second.
+
+- Proved: no sound is sent to the speaker while Mute is on.
+- Checked by the compiler: one function sends every sound, and only the speaker can use the browser's audio.
+- Only tested: that each of the three buttons works that setting, and the rest of the above, apart from a tone's length. Tests listen in the speaker's place, to a muted day and to one with the sound on.
 
 These are only tested too:
 
 - A simple automatic player can win each day and meet its par. She loses each day if she never flips, or if the hotel is empty.
 - The controls, and what the clock, the run sheet, the head count and the score say.
+- The countdown beeps with 3, 2 and 1 seconds left. The opening, a flip and each verdict have their tones, and nothing else sounds in half a minute of standing still.
 
-No test listens to the sounds, or reads the words on a canvas.
+No test hears what the browser makes of a tone, or reads the signs and labels on a canvas.
 
 ## Where the brief was silent
 
@@ -95,7 +108,7 @@ It's all in site/src. The steering only proposes steps, in floating point. `floo
 | How people move | `wayfinding`, `formations`, `steering`, `badge`, `understudy` |
 | The hotel and its three days | `hotel`, `weekend` |
 | Time and history, also with claims | `playback`, `journal` |
-| The page's state | `game`, `controls`, `records`, `sound` |
+| The page's state | `game`, `controls`, `records`, `sound`, `speaker` |
 | Views | `app`, `briefing`, `desk`, `run_sheet`, `stage`, `closing` |
 | Drawing | `paint/` |
 
