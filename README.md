@@ -18,6 +18,24 @@ It's a web page written in Stet, and Stet's pages are experimental. It has only 
     stet prove
     stet release        # writes the site to site/dist
 
+## The season
+
+"Season" has thirty bookings, which are played like days, and are the same on every visit. One trick nearly wins the three days: when a microphone becomes the next, wear its talk's badge, press it once, and wait. It wins no booking, since the stream that you need is often the other convention's.
+
+| Bookings | Guests | Microphones | The trick misses at least |
+|-|-|-|-|
+| 1 to 10 | 320 | 6 | 2 |
+| 11 to 20 | 400 | 8 | 3 |
+| 21 to 30 | 480 | 10 | 4 |
+
+All thirty are open from the start. Each keeps its own best score, which marks it as played, won or an ovation. Par is 85% of what the automatic player spares, to the nearest second. While a booking is chosen, the address ends like `#booking=17`, and going to that address shows its opening screen.
+
+To help you read the room, on the three days too:
+
+- A notice at a venue says where its guests are about to go, from three seconds before the first sets off until the last does.
+- A venue's sign always has its name, beside the title of its session.
+- The run sheet has the time and the stage of each talk to come.
+
 ## The rules that it keeps
 
 The proofs are about calls that return. That the game never panics is only tested. No proof covers what's painted, or what the page shows.
@@ -61,6 +79,12 @@ She walks straight if the line is open, and otherwise goes round the partitions 
 
 - Proved: a score counts the microphones reached, and adds up their spare times, each to the nearest tenth of a second. A win takes them all, and an ovation takes par too. Entering a score leaves that day's record as the better of the two, and the other days' as they were. Only a finished day's score is entered, and the demonstration enters none.
 - Only tested: that a finished day does get entered, under its own name, that it's held to its own par, and that the browser keeps it.
+
+**A score counts only for the day or booking on which it was played.**
+
+**Every booking can be won with an ovation, and the trick wins none.**
+
+**A notice names the place where those guests really go.**
 
 **The closing diagram shows the day's flows, with her route on top.**
 
