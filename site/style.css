@@ -64,7 +64,7 @@ canvas {
 }
 
 /* The run sheet's height changes, and the badge mustn't move under a finger. */
-:is(.is-playing, .is-paused) .panel { justify-content: start; padding-top: max(1rem, 50dvh - 18rem) }
+:is(.is-playing, .is-paused) .panel { justify-content: start; padding-top: max(1rem, 50dvh - 23rem) }
 
 .is-playing { user-select: none }
 .is-playing canvas { cursor: crosshair; touch-action: none }
@@ -157,7 +157,6 @@ canvas {
   color: var(--cream);
 }
 
-.run-sheet li:not(.next) small { display: none }
 .run-sheet .result { font-weight: bold; font-variant-numeric: tabular-nums; white-space: nowrap }
 .run-sheet .next .result { font-size: 1.1rem }
 

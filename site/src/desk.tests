@@ -25,6 +25,26 @@ test "the first talk counts down, and is missed at the time on the run sheet" {
   expect tab.texts(css(".next small")) == ["10:30 am, Rose Stage"]
 }
 
+test "every talk that's still to come has its time and stage" {
+  tab = start_day(label: "Saturday")
+  tab.set_frame_rate(4)
+  wait(12s)
+  expect tab.texts(css(".run-sheet small")) == [
+    "9:25 am, Rose Stage", "10:45 am, Velvet Stage", "11:55 am, Clover Stage",
+    "1:10 pm, Opal Stage", "2:15 pm, Mirror Stage", "3:25 pm, Crystal Stage", "4:40 pm, Rose Stage",
+    "5:50 pm, Velvet Stage",
+  ]
+  wait(6s)
+  expect tab.texts(css(".run-sheet li"))[..2]
+    == ["1 Nothing Up My Sleeve Missed", "2 Smoke Without Mirrors 10:45 am, Velvet Stage 15 s"]
+}
+
+test "ten rows fit a window of 1280 by 800" {
+  tab = start_day(label: "Sunday")
+  expect tab.texts(css(".run-sheet small")).size == 10
+  expect tab.bounding_boxes(css(".panel > *")).all(box => 0.0 <= box.y <= 800.0 - box.height)
+}
+
 test "the next microphone's ring has the same seconds as the run sheet" {
   set_time_limit(180s)
   tab = start_day()
