@@ -26,7 +26,9 @@ view Row(number: Int, talk: Session, outcome: Outcome?, is_next: Bool) {
     <span class="order">"{number}"</span>
     <div>
       <div class="title">{talk.title}</div>
-      if outcome is none { <small>"{time_of_day(talk.start_tick())}, {talk.venue.label}"</small> }
+      if outcome is none {
+        <small>"{time_of_day(talk.start_tick())}, {talk.venue.label}"</small>
+      }
     </div>
     <span class="result">
       match outcome {

@@ -1,6 +1,6 @@
-import test_tabs { BrowserTab, open_blank_tab, wait }
+import test_tabs { BrowserTab, TestColor, css, open_blank_tab, wait }
 import ./day { Day }
-import ./helpers { color_at }
+import ./helpers { color_at, send_to, start_day }
 import ./schedule { Convention }
 import ./understudy
 import ./vector { Vector }
@@ -49,4 +49,37 @@ fn has_coat_at(tab: BrowserTab, place: Vector, convention: Convention) -> Bool {
     (color.r, color.g, color.b)
       == if convention == :beekeepers { (255, 194, 51) } else { (185, 140, 255) }
   })
+}
+
+// Where a color's ink begins and ends on the Rose Stage's sign.
+fn ink_on_sign(tab: BrowserTab, is_ink: fn(TestColor) -> Bool) -> (F64, F64)? {
+  xs = List.filled_by(200, i => 7.0 + 0.05 * F64(i))
+  first = try xs.first_where(x => is_ink(color_at(tab, x, 0.5)))
+  (first, try xs.last_where(x => is_ink(color_at(tab, x, 0.5))))
+}
+
+fn is_cream(color: TestColor) -> Bool { color.r > 120 and 3 < color.r - color.b < 35 }
+fn is_violet(color: TestColor) -> Bool { color.b > 140 and color.b - color.g > 50 }
+
+test "a sign keeps its venue's name beside the talk's title, even when she's held up below it" {
+  set_time_limit(180s)
+  tab = start_day(label: "Saturday")
+  tab.set_frame_rate(4)
+  alone = ink_on_sign(tab, is_cream) else panic("the sign has no name")
+  expect alone.1 - alone.0 > 2.5 and ink_on_sign(tab, is_violet) is none
+
+  tab.press("space")
+  send_to(tab, 12.0, 2.0)
+  wait(12s)
+  name = ink_on_sign(tab, is_cream) else panic("the sign has no name")
+  title = ink_on_sign(tab, is_violet) else panic("the sign has no title")
+  expect ((name.1 - name.0) - (alone.1 - alone.0)).abs() < 0.2
+  expect 7.2 < name.0 and name.1 < title.0 and title.0 + 4.5 < title.1 < 16.8
+
+  // She rides in with the audience, and ends up by the wall, just east of the name.
+  letters = List.filled_by(30, i => name.0 + 0.09 * F64(i))
+  before = letters.map(x => color_at(tab, x, 0.5))
+  wait(5s)
+  expect tab.has_text(css(".coach"), "small talk")
+  expect letters.map(x => color_at(tab, x, 0.5)) == before
 }

@@ -3,10 +3,11 @@ import browser
 import ../crowd { Crowd }
 import ../hotel { Venue }
 import ../playback { Playback }
+import ../schedule { Session }
 import ../steering { guest_pace }
 import ../vector { Vector }
 import ../walls { Wall }
-import ./brush { Brush, blank_canvas, color_of }
+import ./brush { Brush, blank_canvas, color_of, serif }
 import ./cues
 import ./figures { Stamps }
 import ./scenery
@@ -24,23 +25,41 @@ pub fn Painter.new(canvas: HTMLCanvasElement, walls: [Wall]) -> Painter {
 pub fn Painter.paint(self, scene: Playback, destination: Vector?) {
   @brush.pen.reset_transform()
   @brush.pen.draw_image(@backdrop, 0, 0)
-  for venue in Venue.all { sign(@brush, scene.day.crowd, venue) }
+  for venue in Venue.all { prop(@brush, scene.day.crowd, venue) }
   currents(@brush, scene)
   cues.paint_below(@brush, scene, destination)
   @guests(scene)
   cues.paint_above(@brush, scene)
+  for venue in Venue.all { sign(@brush, venue, scene.day.crowd.session_at(venue)) }
   coordinator(@brush, scene)
   cues.paint_remark(@brush, scene)
 }
 
-// A venue's sign names the session that guests are attending or heading for there.
-fn sign(brush: Brush, crowd: Crowd, venue: Venue) {
-  if crowd.session_at(venue) is some(session) {
-    scenery.sign(brush, venue, session.title, color_of(session.convention))
-    brush.upright_at(venue.place(Vector(0.0, 0.6)))
-    figures.prop(brush, session.convention)
-  } else {
-    scenery.sign(brush, venue, venue.label, "#8b9a9c")
+fn prop(brush: Brush, crowd: Crowd, venue: Venue) {
+  session = crowd.session_at(venue) else return
+  brush.upright_at(venue.place(Vector(0.0, 0.6)))
+  figures.prop(brush, session.convention)
+}
+
+// These are in centimeters. Stages are ten meters apart.
+const sign_width = 930.0
+const sign_gap = 35.0
+
+// A sign has the venue's name, and then the session that guests are attending or heading for there.
+// If the two don't fit, it's the title that's squeezed.
+fn sign(brush: Brush, venue: Venue, session: Session?) {
+  (name_font, title_font) = ("72px {serif}", "60px {serif}")
+  name_width = brush.width_of(venue.label, name_font)
+  wanted = session.map(current => sign_gap + brush.width_of(current.title, title_font)) else 0.0
+  rest = min(wanted, sign_width - name_width)
+
+  // The board covers any hats and ripples that reach over the wall.
+  scenery.along_wall(brush, venue)
+  brush.block(-(name_width + rest) / 2.0, -44.0, name_width + rest, 88.0, "#0a161c")
+  brush.write(venue.label, -rest / 2.0, 3.0, name_font, "#f3ead6")
+  if session is some(current) {
+    (x, color) = ((name_width + sign_gap) / 2.0, color_of(current.convention))
+    brush.write(current.title, x, 6.0, title_font, color, max_width: rest - sign_gap)
   }
 }
 

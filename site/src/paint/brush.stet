@@ -120,6 +120,11 @@ pub fn Brush.arrowhead(self, center: Vector, direction: Vector, size: F64, color
   @fill(color)
 }
 
+pub fn Brush.width_of(self, text: Str, font: Str) -> F64 {
+  @pen.font = font
+  @pen.measure_text(text).width
+}
+
 // Writes text that's centered on a point.
 pub fn Brush.write(
   self,

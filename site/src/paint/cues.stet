@@ -93,8 +93,10 @@ pub fn paint_remark(brush: Brush, scene: Playback) {
     remark_for(scene.day.footing(), scene.day.showing) else return
   }
 
-  above = if brush.is_turned { Vector(-2.0, 0.0) } else { Vector(0.0, -2.0) }
-  tag(brush, scene.coordinator() + above, remark, "#ffffff")
+  // By the top wall there's no room for it over her head.
+  down = if brush.is_turned { Vector(1.0, 0.0) } else { Vector(0.0, 1.0) }
+  offset = if scene.coordinator().dot(down) < 3.5 { 1.8 } else { -2.0 }
+  tag(brush, scene.coordinator() + down * offset, remark, "#ffffff")
 }
 
 table remark_for(footing: badge.Footing, showing: Convention) -> Str? {
@@ -104,15 +106,15 @@ table remark_for(footing: badge.Footing, showing: Convention) -> Str? {
   :walking or :riding | _           => none
 }
 
-// A label, which is moved as needed to stay on the canvas.
+// A label, which is moved as needed to stay inside the outer walls, where it hides no sign.
 fn tag(brush: Brush, place: Vector, text: Str, color: Str) {
   size = 0.6 * brush.scale
   font = "bold {size}px {sans}"
   brush.pen.reset_transform()
-  brush.pen.font = font
-  half = brush.pen.measure_text(text).width / 2.0 + 0.6 * size
-  x = max(min(brush.pixel(place).x, F64(brush.pen.canvas.width) - half), half)
-  y = max(brush.pixel(place).y, size)
+  half = brush.width_of(text, font) / 2.0 + 0.6 * size
+  inset = half + brush.scale
+  x = max(min(brush.pixel(place).x, F64(brush.pen.canvas.width) - inset), inset)
+  y = max(brush.pixel(place).y, 0.85 * size + brush.scale)
   brush.block(x - half, y - 0.85 * size, 2.0 * half, 1.7 * size, color, radius: 0.85 * size)
   brush.write(text, x, y + 0.05 * size, font, "#0a161c")
 }

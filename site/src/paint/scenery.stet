@@ -98,9 +98,14 @@ pub fn margin(brush: Brush, color: Str) {
   brush.stroke(color, 1.86)
 }
 
-// Writes on the wall behind a venue.
-pub fn sign(brush: Brush, venue: Venue, text: Str, color: Str) {
+// From now on the pen draws along the wall behind a venue, in centimeters from the middle.
+pub fn along_wall(brush: Brush, venue: Venue) {
   brush.upright_at(venue.place(Vector(0.0, -0.52)))
   brush.pen.rotate(-brush.pixel(venue.forward()).with_length(1.0).x * tau / 4.0)
+}
+
+// Writes on the wall behind a venue.
+pub fn sign(brush: Brush, venue: Venue, text: Str, color: Str) {
+  along_wall(brush, venue)
   brush.write(text, 0.0, 3.0, "60px {serif}", color, max_width: 960.0)
 }
