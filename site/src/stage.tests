@@ -1,6 +1,8 @@
 import test_tabs { BrowserTab, TestColor, css, open_blank_tab, wait }
 import ./day { Day }
 import ./helpers { color_at, send_to, start_day }
+import ./notices { notices_at }
+import ./paint/cards { Card }
 import ./schedule { Convention }
 import ./understudy
 import ./vector { Vector }
@@ -33,13 +35,18 @@ test "guests are painted where they stand, in their own convention's color" {
   }
 }
 
-// Nobody is just in front of them, and they're clear of the cues round her and her microphone.
+// Nobody is just in front of them, and they're clear of the notices, and of the cues round her and
+// her microphone.
 fn is_in_full_view(today: Day, guest: Int) -> Bool {
   place = today.crowd.place_of(guest)
   others = today.crowd.floor.guests.map(other => Vector.of(other) - place)
   others.count(offset => offset.x.abs() < 0.4 and 0.0 <= offset.y < 1.1) == 1
     and place.distance_to(today.crowd.coordinator()) > 4.0
     and place.distance_to(today.talks[0].venue.microphone()) > 4.0
+    and notices_at(today.crowd.program, today.crowd.tick).all(notice => {
+      offset = place - Card.at(notice.from, false, 38.0).middle
+      offset.x.abs() > 2.7 or offset.y.abs() > 1.1
+    })
 }
 
 // A guest hops up to 14 centimeters as they walk.

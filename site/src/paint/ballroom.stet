@@ -2,24 +2,28 @@
 import browser
 import ../crowd { Crowd }
 import ../hotel { Venue }
+import ../notices { notices_at }
 import ../playback { Playback }
 import ../schedule { Session }
 import ../steering { guest_pace }
 import ../vector { Vector }
 import ../walls { Wall }
 import ./brush { Brush, blank_canvas, color_of, serif }
+import ./cards { Card }
 import ./cues
 import ./figures { Stamps }
 import ./scenery
 
-// A painter suits one size of canvas and one set of walls.
-pub type Painter { brush: Brush, backdrop: HTMLCanvasElement, stamps: Stamps }
+// A painter suits one size of canvas and one set of walls. `cards` has one for each venue.
+pub type Painter { brush: Brush, backdrop: HTMLCanvasElement, stamps: Stamps, cards: List<Card> }
 
 pub fn Painter.new(canvas: HTMLCanvasElement, walls: [Wall]) -> Painter {
   backdrop = blank_canvas(canvas.width, canvas.height)
   scenery.paint(Brush(backdrop), walls)
   brush = Brush(canvas)
-  Painter { brush, backdrop, stamps: Stamps(brush.scale) }
+  css_scale = F64(max(canvas.client_width, canvas.client_height)) / hotel.width
+  cards = Venue.all.map(venue => Card.at(venue, brush.is_turned, css_scale))
+  Painter { brush, backdrop, stamps: Stamps(brush.scale), cards }
 }
 
 pub fn Painter.paint(self, scene: Playback, destination: Vector?) {
@@ -29,7 +33,10 @@ pub fn Painter.paint(self, scene: Playback, destination: Vector?) {
   currents(@brush, scene)
   cues.paint_below(@brush, scene, destination)
   @guests(scene)
-  cues.paint_above(@brush, scene)
+
+  // Notices go under the ring and under her, so they can't hide either.
+  @notices(scene.day.crowd)
+  cues.paint_above(@brush, scene, @cards)
   for venue in Venue.all { sign(@brush, venue, scene.day.crowd.session_at(venue)) }
   coordinator(@brush, scene)
   cues.paint_remark(@brush, scene)
@@ -89,6 +96,12 @@ fn Painter.guests(self, scene: Playback) {
     bounce = (scene.seconds() * 11.0 + F64(i)).sin().abs()
     hop = 0.12 * bounce * (0.15 + guests[i].velocity.length() / guest_pace)
     @stamps.stamp(@brush, guests[i].ticket.convention, i, places[i], hop)
+  }
+}
+
+fn Painter.notices(self, crowd: Crowd) {
+  for notice in notices_at(crowd.program, crowd.tick) {
+    @cards[Int(notice.from)].paint(@brush, notice, crowd.wayfinder)
   }
 }
 

@@ -7,6 +7,7 @@ import ../playback { Playback }
 import ../schedule { Convention, Session, in_seconds, ticks_per_second }
 import ../vector { Vector }
 import ./brush { Brush, color_of, sans }
+import ./cards { Card }
 import ./figures
 
 const success = "#6ee7a0"
@@ -28,9 +29,9 @@ pub fn paint_below(brush: Brush, scene: Playback, destination: Vector?) {
   brush.ring(scene.coordinator(), badge.gap_radius - 0.3, color, 0.08)
 }
 
-pub fn paint_above(brush: Brush, scene: Playback) {
+pub fn paint_above(brush: Brush, scene: Playback, cards: [Card]) {
   if scene.day.latest() is some(settled) {
-    verdict(brush, settled, scene.seconds() - seconds_at(settled.tick))
+    verdict(brush, settled, cards[Int(settled.venue)], scene.seconds() - seconds_at(settled.tick))
   }
 
   talk = scene.day.next_talk() else return
@@ -65,11 +66,14 @@ fn beacon(brush: Brush, talk: Session, scene: Playback) {
 }
 
 // A reached microphone sends out rings of sound, and a missed one only gets a label.
-fn verdict(brush: Brush, settled: Settled, age: F64) {
+fn verdict(brush: Brush, settled: Settled, card: Card, age: F64) {
   if age > 2.0 { return }
 
   brush.pen.global_alpha = min(2.0 * (2.0 - age), 1.0)
-  label_place = settled.venue.place(Vector(0.0, 4.0 + 0.4 * age))
+
+  // Unless the hotel is turned, a stage's notice goes in front of it, and the label beyond that.
+  depth = if brush.is_turned { 4.0 } else { 3.0 + 2.0 * card.reach().y }
+  label_place = settled.venue.place(Vector(0.0, depth + 0.4 * age))
   match settled.outcome {
     :reached(spare_ticks) => {
       brush.on_floor()
