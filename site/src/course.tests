@@ -1,6 +1,8 @@
 import random
 import ./crowd { Crowd }
+import ./helpers { all_floors }
 import ./hotel
+import ./layouts { Layout }
 import ./schedule { ticks_per_second }
 import ./walls { is_clear }
 import ./weekend { Weekday }
@@ -160,14 +162,14 @@ fn tight_spots(walls: [Wall]) -> List<Vector> {
     .filter(place => is_floor(walls, place))
 }
 
-test "one press gets her promptly from any tight spot to any other, on every day's floor" {
-  set_time_limit(180s)
-  weekday = each(Weekday.all)
-  spots = tight_spots(walls_on(weekday))
-  strings = spots.map(goal => TightString(walls_on(weekday), goal))
+test "one press gets her promptly from any tight spot to any other, on every floor" {
+  set_time_limit(300s)
+  walls = each(all_floors())
+  spots = tight_spots(walls)
+  strings = spots.map(goal => TightString(walls, goal))
   expect spots.size > 40
   for spot in spots {
-    start = empty_hotel(weekday, spot)
+    start = Crowd([], walls, spot)
     for string in strings { expect_prompt_arrival(start, string) }
   }
 }
@@ -201,9 +203,16 @@ fn drawn_floor(walls: [Wall], edit dice: random.Rng) -> Vector {
 }
 
 test "one press gets her promptly from anywhere to anywhere" (weekday: Weekday, seed: u32) {
+  expect_prompt_trips(walls_on(weekday), seed)
+}
+
+test "one press gets her promptly anywhere in the season's layouts" (layout: Layout, seed: u32) {
+  expect_prompt_trips(hotel.fixed_walls + layout.partitions(), seed)
+}
+
+fn expect_prompt_trips(walls: List<Wall>, seed: u32) {
   var dice = random.new(seed)
-  walls = walls_on(weekday)
-  start = empty_hotel(weekday, drawn_floor(walls, edit dice))
+  start = Crowd([], walls, drawn_floor(walls, edit dice))
   for _ in 0..4 {
     expect_prompt_arrival(start, TightString(walls, drawn_floor(walls, edit dice)))
   }
@@ -228,7 +237,7 @@ test "she heads straight for a place just when the line is open" (weekday: Weekd
 
 test "any press means the nearest place where she can stand" {
   set_time_limit(120s)
-  walls = walls_on(each(Weekday.all))
+  walls = each(all_floors())
 
   // The nearest place to a wall's inside is on the rim round some wall.
   rim = walls.flat_map(rim_of).filter(place => is_floor(walls, place))

@@ -1,5 +1,14 @@
 import test_tabs { BrowserTab, TestColor, becomes_true, css, open_tab, wait }
 import ./hotel
+import ./layouts { Layout }
+import ./walls { Wall }
+import ./weekend { Weekday }
+
+// The walls of each day, and of each of the season's layouts.
+pub fn all_floors() -> List<List<Wall>> {
+  days = Weekday.all.map(weekday => weekday.plan().partitions)
+  (days + Layout.all.map(layout => layout.partitions())).map(own => hotel.fixed_walls + own)
+}
 
 // Few frames make a long game quick to test, and the rules don't depend on how many there are.
 pub fn start_day(label: Str = "Friday") -> BrowserTab {

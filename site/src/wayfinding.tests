@@ -1,3 +1,4 @@
+import ./helpers { all_floors }
 import ./walls { Point, is_clear, walk }
 import ./weekend { Weekday }
 
@@ -42,9 +43,9 @@ test "there's a way out of the corner where Sunday's partitions cross" {
 }
 
 // It starts near a corner of each cell, since someone can stand there when the middle is by a wall.
-test "the headings lead to every venue, from wherever someone can stand on any day" {
+test "the headings lead to every venue, from wherever someone can stand on any floor" {
   set_time_limit(120s)
-  walls = hotel.fixed_walls + each(Weekday.all).plan().partitions
+  walls = each(all_floors())
   wayfinder = Wayfinder(walls)
   corners = [Vector(-0.2, -0.2), Vector(0.2, -0.2), Vector(-0.2, 0.2), Vector(0.2, 0.2)]
   for cell in 0..columns * rows {

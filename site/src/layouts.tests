@@ -1,0 +1,18 @@
+import ./helpers { all_floors }
+import ./hotel { Venue }
+import ./vector { Vector }
+import ./walls { Point }
+
+test "there are eight layouts, which differ from each other and from the three days'" {
+  expect Layout.all.size == 8 and Set.of(all_floors()).size == 11
+}
+
+test "no partition reaches into a bay, where guests walk straight to their spots" {
+  for partition in each(Layout.all).partitions() {
+    for x in partition.left..=partition.right by 50 {
+      for y in partition.top..=partition.bottom by 50 {
+        expect not Venue.all.any(venue => venue.bay_has(Vector.of(Point { x, y })))
+      }
+    }
+  }
+}
