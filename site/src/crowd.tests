@@ -1,4 +1,6 @@
+import ./day { Plan }
 import ./schedule { Activity, Seat }
+import ./season { BookingNumber, booking }
 import ./walls { Point, is_clear, is_in_sight }
 import ./weekend { Weekday }
 
@@ -150,8 +152,7 @@ fn with_her_at(take crowd: Crowd, place: Vector) -> Crowd {
 }
 
 // One track of a real day, shortly before it's called from one of its sessions to the next.
-fn before_trip(weekday: Weekday, trip: Int) -> Crowd {
-  plan = weekday.plan()
+fn before_trip(plan: Plan, trip: Int) -> Crowd {
   later = plan.program.filter(listed => listed.start_second > 0)
   to = later[trip % later.size]
   from = plan.program.last_where(
@@ -161,8 +162,6 @@ fn before_trip(weekday: Weekday, trip: Int) -> Crowd {
   Crowd(program, hotel.fixed_walls + plan.partitions, plan.start)
 }
 
-// She's put back in the guest's way at every tick, which is more than any player can do. The last
-// guest sets off 7 seconds before a session, so 17 seconds makes them 10 late.
 test "wherever she stands in a guest's way, they're at their session 17 seconds after its call" (
   weekday: Weekday,
   trip: u8,
@@ -172,7 +171,25 @@ test "wherever she stands in a guest's way, they're at their session 17 seconds 
   showing: Convention,
 ) {
   set_time_limit(120s)
-  var crowd = before_trip(weekday, trip), ticks_taken = 0
+  expect_timely_trip(before_trip(weekday.plan(), trip), seat, ahead, aside, showing)
+}
+
+test "a guest's trip takes no longer in the season" (
+  number: BookingNumber,
+  trip: u8,
+  seat: Seat,
+  ahead: u8,
+  aside: i8,
+  showing: Convention,
+) {
+  set_time_limit(120s)
+  expect_timely_trip(before_trip(booking(number).plan(), trip), seat, ahead, aside, showing)
+}
+
+// She's put back in the guest's way at every tick, which is more than any player can do. The last
+// guest sets off 7 seconds before a session, so 17 seconds makes them 10 late.
+fn expect_timely_trip(take crowd: Crowd, seat: Seat, ahead: u8, aside: i8, showing: Convention) {
+  var ticks_taken = 0
   venue = crowd.program[1].venue
   while ticks_taken == 0 or not venue.bay_has(crowd.place_of(seat)) {
     place = crowd.place_of(seat)

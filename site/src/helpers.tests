@@ -1,8 +1,15 @@
 import test_tabs { BrowserTab, TestColor, becomes_true, css, open_tab, wait }
+import ./day { Plan }
 import ./hotel
 import ./layouts { Layout }
+import ./season { booking, booking_numbers }
 import ./walls { Wall }
 import ./weekend { Weekday }
+
+// The three days, and then the bookings.
+pub fn all_plans() -> List<Plan> {
+  Weekday.all.map(weekday => weekday.plan()) + booking_numbers.map(number => booking(number).plan())
+}
 
 // The walls of each day, and of each of the season's layouts.
 pub fn all_floors() -> List<List<Wall>> {

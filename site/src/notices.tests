@@ -1,4 +1,5 @@
-import ./day { Day, Plan }
+import ./day { Day }
+import ./helpers { all_plans }
 import ./understudy
 import ./weekend { Weekday }
 
@@ -22,7 +23,7 @@ test "Friday's first notices go up three seconds early, and come down as the las
 expect notices_at([], 0).is_empty()
 
 test "no venue has two notices at once, and none sends guests to where they are" {
-  program = each(Weekday.all).plan().program
+  program = each(all_plans()).program
   for tick in 0..160 * ticks_per_second by 3 {
     notices = notices_at(program, tick)
     expect Set.of(notices.map(notice => notice.from)).size == notices.size
@@ -32,11 +33,9 @@ test "no venue has two notices at once, and none sends guests to where they are"
 
 // This goes by where the guests walk, and not by the schedule.
 test "guests leave from their notice, start the way of its arrow, and get to the place it names" {
-  set_time_limit(120s)
-  expect_notices_to_come_true(each(Weekday.all).plan())
-}
+  set_time_limit(600s)
+  plan = each(all_plans())
 
-fn expect_notices_to_come_true(plan: Plan) {
   // These are everyone's places, once a second.
   var today = Day(plan), places = List<List<Vector>>()
   for _ in 0..(plan.program.last()?.start_second else 0) + 11 {

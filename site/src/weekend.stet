@@ -28,14 +28,14 @@ pub fn Weekday.plan(self) -> Plan {
 }
 
 // One line of a track's schedule: the second at which it starts, what it is, where, and its title.
-type Entry = (u16, Activity, Venue, Text)
-data Track { convention: Convention, entries: List<Entry> }
+pub type Entry = (u16, Activity, Venue, Text)
+pub data Track { convention: Convention, entries: List<Entry> }
 
-fn Track.new(convention: Convention, take entries: List<Entry>) -> Track {
+pub fn Track.new(convention: Convention, take entries: List<Entry>) -> Track {
   Track { convention, entries }
 }
 
-fn program_of(tracks: [Track]) -> List<Session> {
+pub fn program_of(tracks: [Track]) -> List<Session> {
   var program = List<Session>()
   for track, listed in tracks {
     for (start_second, activity, venue, title) in listed.entries {

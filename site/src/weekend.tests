@@ -1,27 +1,24 @@
-import ./day { Day, Outcome }
+import ./day { Day }
+import ./helpers { all_plans }
 import ./schedule { ticks_per_second }
 import ./score { Score }
+import ./season { booking, booking_numbers }
 import ./understudy
-
-fn played(weekday: Weekday, showing: Convention, play_tick: fn(edit Day)) -> List<Outcome> {
-  var today = Day(weekday.plan())
-  if today.showing != showing { today.flip_badge() }
-  while not today.is_over() { play_tick(edit today) }
-  today.outcomes
-}
 
 fn never_flip(edit today: Day) { today.advance(understudy.heading(today)) }
 
 test "every microphone can be reached with a second and a half to spare, and par can be met" {
   weekday = each(Weekday.all)
-  outcomes = played(weekday, :beekeepers, understudy.play_tick)
+  var today = Day(weekday.plan())
+  while not today.is_over() { understudy.play_tick(edit today) }
+  outcomes = today.outcomes
   expect outcomes.size >= 6
   expect outcomes.all(outcome => outcome is :reached(spare) and spare >= 45)
   expect Score.of(outcomes).review(outcomes.size, weekday.par_seconds) == :ovation
 }
 
-test "no day can be won on foot, even in an empty hotel" {
-  plan = each(Weekday.all).plan()
+test "no day or booking can be won on foot, even in an empty hotel" {
+  plan = each(all_plans())
   var today =
     Day(Plan { ..plan, program: plan.program.filter(session => session.activity == :talk) })
   while not today.is_over() { never_flip(edit today) }
@@ -29,12 +26,16 @@ test "no day can be won on foot, even in an empty hotel" {
 }
 
 test "the same player misses a microphone if she never flips her badge" {
-  expect played(each(Weekday.all), each(Convention.all), never_flip).has(:missed)
+  set_time_limit(600s)
+  var today = Day(each(all_plans()))
+  if today.showing != each(Convention.all) { today.flip_badge() }
+  while not today.is_over() and not today.outcomes.has(:missed) { never_flip(edit today) }
+  expect today.outcomes.has(:missed)
 }
 
 // The schedule's and the day's claims go by a session's position, and take these for granted.
 test "each program is in order of time, opens each track once, and has one talk at a time" {
-  program = each(Weekday.all).plan().program
+  program = each(all_plans()).program
   for i, session in program {
     track = program.filter(other => other.track == session.track)
     expect track.count(other => other.start_second == 0) == 1
@@ -48,7 +49,7 @@ test "each program is in order of time, opens each track once, and has one talk 
 }
 
 test "no track is due at a venue until the one before has been called away" {
-  program = each(Weekday.all).plan().program
+  program = each(all_plans()).program
   for session in program {
     for track in 0..6 {
       latest = program.last_where(
@@ -60,8 +61,8 @@ test "no track is due at a venue until the one before has been called away" {
 }
 
 test "every guest gets to every session on their track, at most ten seconds late" {
-  set_time_limit(120s)
-  expect_full_attendance(each(Weekday.all).plan(), (edit today) => today.advance(Vector {}))
+  set_time_limit(600s)
+  expect_full_attendance(each(all_plans()), (edit today) => today.advance(Vector {}))
 }
 
 const doorways = [Vector(7.0, 9.25), Vector(7.0, 16.75), Vector(37.0, 9.25), Vector(37.0, 16.75)]
@@ -70,6 +71,14 @@ test "guests still attend when a stranger stands in a doorway all day" {
   set_time_limit(300s)
   post = each(doorways)
   plan = Plan { ..each(Weekday.all).plan(), start: post }
+  expect_full_attendance(plan, (edit today) => obstruct(edit today, nearest_guest(today), post))
+}
+
+test "guests still attend a booking when a stranger stands in one of its doorways" {
+  set_time_limit(600s)
+  number = each(booking_numbers)
+  post = doorways[number % 4]
+  plan = Plan { ..booking(number).plan(), start: post }
   expect_full_attendance(plan, (edit today) => obstruct(edit today, nearest_guest(today), post))
 }
 
@@ -98,8 +107,8 @@ test "guests still attend when she flips three times a second in a doorway" {
 }
 
 test "guests still attend when she plays to win" {
-  set_time_limit(120s)
-  expect_full_attendance(each(Weekday.all).plan(), understudy.play_tick)
+  set_time_limit(600s)
+  expect_full_attendance(each(all_plans()), understudy.play_tick)
 }
 
 fn nearest_guest(today: Day) -> Int {
