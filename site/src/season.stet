@@ -1,12 +1,13 @@
 // The season's bookings. Their programs came from a search by simulation, and hold only for the
 // present steering, so season.tests plays every one.
 import ./bookings/early
+import ./bookings/middle
 import ./day { Plan }
 import ./layouts { Layout }
 import ./vector { Vector }
 import ./weekend { Track, program_of }
 
-pub const booking_count = 10
+pub const booking_count = 20
 pub type BookingNumber = Int where 1 <= it <= booking_count
 
 pub const booking_numbers: List<BookingNumber> =
@@ -21,7 +22,7 @@ pub data Booking {
   tracks: List<Track>,
 }
 
-const bookings: List<Booking> = early.bookings
+const bookings: List<Booking> = early.bookings + middle.bookings
 
 pub fn booking(number: BookingNumber) -> read Booking { bookings[number - 1] }
 
