@@ -47,22 +47,23 @@ view Instructions() {
 view DayPicker() {
   live guests = game.scene.day.crowd.guests.size
 
+  :day(today) = game.occasion else return
   <div class="day-picker">
     <tabs.Tabs
       id="days"
       aria-label="Day"
       items={Weekday.all}
-      selected={game.weekday}
-      on.select={game.brief(value)}
+      selected={today}
+      on.select={game.brief(:day(value))}
     >
       view label(weekday) { {weekday.label} }
     </tabs.Tabs>
     <tabs.Panel id="days">
-      <h2>{game.weekday.motto}</h2>
+      <h2>{today.motto}</h2>
       <p class="facts">"{@guests} guests, {game.talks.size} microphones"</p>
-      <p class="muted">{game.weekday.hint()}</p>
+      <p class="muted">{today.hint()}</p>
       <p class="best">
-        match records.best(game.weekday) {
+        match records.best(game.occasion) {
           some(best) => "Your best: {best.describe(game.talks.size)}"
           none => "Not played yet"
         }

@@ -13,7 +13,7 @@ import ./schedule { time_of_day }
 // buttons, which may appear under a finger, wait a moment.
 pub view Summary() {
   var is_new = true
-  live review = game.score.review(game.talks.size, game.weekday.par_seconds)
+  live review = game.score.review(game.talks.size, game.occasion.par_seconds())
 
   task settle {
     await sleep(1s)
@@ -27,16 +27,16 @@ pub view Summary() {
   <RunSheet/>
   if @review != :ovation {
     <p class="par">
-      "For an ovation, reach them all with {game.weekday.par_seconds} s to spare in total."
+      "For an ovation, reach them all with {game.occasion.par_seconds()} s to spare in total."
     </p>
   }
   <div class="choices" inert={@is_new}>
-    if @review.is_win and game.weekday.next() is some(tomorrow) {
-      <button class="primary" on.click={game.brief(tomorrow)}>"On to {tomorrow.label}"</button>
+    if @review.is_win and game.occasion is :day(weekday) and weekday.next() is some(tomorrow) {
+      <button class="primary" on.click={game.brief(:day(tomorrow))}>"On to {tomorrow.label}"</button>
       <button on.click={game.start()}>"Play again"</button>
     } else {
       <button class="primary" on.click={game.start()}>"Play again"</button>
-      <button on.click={game.brief(game.weekday)}>"Choose a day"</button>
+      <button on.click={game.brief(game.occasion)}>"Choose a day"</button>
     }
   </div>
 }
@@ -85,7 +85,7 @@ fn keep_painted(canvas: HTMLCanvasElement, leg: Int?) {
 fn save_picture(leg: Int?) {
   canvas = blank_canvas(2200, 1300)
   diagram.paint(Brush(canvas), game.scene.day, leg)
-  name = "ballroom-{game.weekday.name}.png"
+  name = "ballroom-{game.occasion.saved_name()}.png"
   picture = (await canvas.blob("image/png")) else panic("the picture couldn't be made")
   Files.download(File([picture], name, type: "image/png"))
 }

@@ -10,7 +10,7 @@ pub view Desk() {
   live clock = time_of_day(game.scene.day.crowd.tick)
 
   <header class="clock">
-    <h1>"{game.weekday.label} " <time>{@clock}</time></h1>
+    <h1>"{game.occasion.label()} " <time>{@clock}</time></h1>
     <MuteButton/>
     <button class="icon ghost" aria-label="Pause" on.click={game.pause()}>
       <Icon name={icons.pause}/>

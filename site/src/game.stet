@@ -1,13 +1,13 @@
 // The state of the game, and the clock that drives it.
 import ./controls
 import ./day { Day, Move }
+import ./occasion { Occasion }
 import ./playback { Playback }
 import ./records
 import ./schedule { ticks_per_second }
 import ./score { Score }
 import ./sound
 import ./understudy
-import ./weekend { Weekday }
 
 // The demonstration skips this far into the day, to where the streams are in full flow.
 const demonstration_start = 7 * ticks_per_second
@@ -18,9 +18,9 @@ const curtain_ticks = 2 * ticks_per_second
 pub type Phase = briefing | playing | paused | closing
 
 pub var phase = Phase.briefing
-pub var weekday = Weekday.friday
-pub var scene = demonstration(:friday)
+pub var scene = demonstration(:day(:friday))
 
+pub live occasion = @scene.occasion
 pub live showing = @scene.day.showing
 pub live walls = @scene.day.crowd.floor.walls
 pub live talks = @scene.day.talks
@@ -28,20 +28,19 @@ pub live outcomes = @scene.day.outcomes
 pub live score = Score.of(@outcomes)
 pub live seconds_left = @scene.day.seconds_left()
 
-fn demonstration(of: Weekday) -> Playback {
+fn demonstration(of: Occasion) -> Playback {
   var today = Day(of.plan())
   for _ in 0..demonstration_start { understudy.play_tick(edit today) }
-  Playback(today)
+  Playback(of, today)
 }
 
-pub fn brief(chosen: Weekday) {
-  @weekday = chosen
+pub fn brief(chosen: Occasion) {
   @scene = demonstration(chosen)
   enter(:briefing)
 }
 
 pub fn start() {
-  @scene = Playback(Day(@weekday.plan()))
+  @scene = Playback(@occasion, Day(@occasion.plan()))
   enter(:playing)
   sound.flip(@showing)
 }
@@ -90,7 +89,7 @@ fn play(seconds: F64) {
 
   // The score doesn't wait for the curtain, since the player may leave before it falls.
   if @outcomes.size > settled_before and @scene.day.is_over() {
-    records.submit(@weekday, @scene.day)
+    records.submit(@scene)
   }
 
   if is_curtain_down(@scene.day) { enter(:closing) }
@@ -102,7 +101,7 @@ fn demonstrate(seconds: F64) {
 
   if Window.matches_media("(prefers-reduced-motion: reduce)") { return }
   @scene.run(seconds, understudy.next_move)
-  if is_curtain_down(@scene.day) { @scene = demonstration(@weekday) }
+  if is_curtain_down(@scene.day) { @scene = demonstration(@occasion) }
 }
 
 fn is_curtain_down(today: Day) -> Bool {

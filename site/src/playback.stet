@@ -2,15 +2,34 @@
 // and people are drawn partway between their last two places.
 import ./day { Day, Move }
 import ./floor { Floor, is_fair_move }
+import ./hotel
+import ./occasion { Occasion }
 import ./schedule { ticks_per_second }
 import ./vector { Vector, meters }
 import ./walls { Point, Thousandths, Wall, is_clear, partway }
 
 // `blend` is how much of a tick has passed since the last one.
-pub type Playback { pub readonly day: Day, before: Floor, blend: F64 = 0.0 }
+pub type Playback {
+  pub readonly occasion: Occasion,
+  pub readonly day: Day,
+  before: Floor,
+  blend: F64 = 0.0,
+}
   claim is_fair_move(@before, @day.crowd.floor)
+  // What's being played is that occasion's own program, among its own partitions.
+  claim is_of(@day, @occasion)
+  claim every method { @occasion == old @occasion }
 
-pub fn Playback.new(take day: Day) -> Playback { Playback { before: day.crowd.floor, day } }
+pub spec fn is_of(day: Day, occasion: Occasion) -> Bool {
+  day.crowd.program == occasion.plan().program
+    and day.crowd.floor.walls == hotel.fixed_walls + occasion.plan().partitions
+}
+
+pub fn Playback.new(occasion: Occasion, take day: Day) -> Playback {
+  proved require is_of(day, occasion)
+
+  Playback { occasion, before: day.crowd.floor, day }
+}
 
 // The player only chooses each move, so can't put the day more than a tick ahead of `before`.
 pub fn Playback.run(edit self, seconds: F64, next_move: fn(Day) -> Move) {

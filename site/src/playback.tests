@@ -2,7 +2,7 @@ import ./understudy
 import ./weekend { Weekday }
 
 fn after_two_seconds(frames_per_second: Int) -> Day {
-  var playback = Playback(Day(Weekday.friday.plan()))
+  var playback = Playback(:day(:friday), Day(Weekday.friday.plan()))
   for _ in 0..2 * frames_per_second {
     playback.run(1.0 / F64(frames_per_second), understudy.next_move)
   }
@@ -24,7 +24,7 @@ test "people are drawn as far through their last step as the clock is through a 
   understudy.play_tick(edit later)
 
   // An eighth of a second is three ticks and three quarters.
-  var playback = Playback(start)
+  var playback = Playback(:day(:friday), start)
   playback.run(0.125, understudy.next_move)
   expect playback.day == later and playback.seconds() == 4.125
   for i in 0..320 {

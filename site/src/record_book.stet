@@ -1,27 +1,40 @@
-// The best score for each day.
+// The best score for each day and each booking.
 import json { Json }
+import ./occasion { Occasion }
+import ./playback { Playback }
 import ./score { Score, better }
-import ./weekend { Weekday }
 
+// Bookings are in `by_day` too, so that a tab with an older page keeps them when it saves.
 pub type Records { by_day: Map<Text, Score> = Map() }
 pub Records is Json
 
 pub fn Records.new() -> Records {
-  claim every weekday: Weekday { result.best(weekday) is none }
+  claim every occasion: Occasion { result.best(occasion) is none }
 
   Records {}
 }
 
-pub fn Records.best(self, weekday: Weekday) -> Score? { @by_day.get(weekday.name) }
+pub fn Records.best(self, occasion: Occasion) -> Score? { @by_day.get(occasion.saved_name()) }
 
-pub fn Records.enter(edit self, weekday: Weekday, latest: Score) {
-  claim match (old self).best(weekday) {
-    none => @best(weekday) == latest
-    some(earlier) => @best(weekday) == better(earlier, latest)
+fn Records.enter(edit self, occasion: Occasion, latest: Score) {
+  claim match (old self).best(occasion) {
+    none => @best(occasion) == latest
+    some(earlier) => @best(occasion) == better(earlier, latest)
   }
 
-  // Playing one day never touches another's record.
-  claim every other: Weekday { other == weekday or @best(other) == (old self).best(other) }
+  // Playing one day or booking never touches another's record.
+  claim every other: Occasion { other == occasion or @best(other) == (old self).best(other) }
 
-  @by_day[weekday.name] = better(@best(weekday) else latest, latest)
+  @by_day[occasion.saved_name()] = better(@best(occasion) else latest, latest)
+}
+
+// A playback knows what it's of, so its score can't be entered for anything else.
+pub fn Records.enter_played(edit self, played: Playback) {
+  spec latest = Score.of(played.day.outcomes)
+  claim @best(played.occasion) == better((old self).best(played.occasion) else latest, latest)
+  claim every other: Occasion {
+    other == played.occasion or @best(other) == (old self).best(other)
+  }
+
+  @enter(played.occasion, Score.of(played.day.outcomes))
 }

@@ -1,18 +1,17 @@
-// The best score for each day, which the browser keeps between visits.
+// The best score for each day and each booking, which the browser keeps between visits.
 import storage
-import ./day { Day }
+import ./occasion { Occasion }
+import ./playback { Playback }
 import ./record_book { Records }
 import ./score { Score }
-import ./weekend { Weekday }
 
 live saved = storage.slot("ballroom-records", Records())
 
-pub fn best(weekday: Weekday) -> Score? { @saved.value.best(weekday) }
+pub fn best(occasion: Occasion) -> Score? { @saved.value.best(occasion) }
 
-pub fn submit(weekday: Weekday, played: Day) {
+pub fn submit(played: Playback) {
   // A day that's abandoned leaves no score.
-  proved require played.outcomes.size == played.talks.size
+  proved require played.day.outcomes.size == played.day.talks.size
 
-  latest = Score.of(played.outcomes)
-  @saved.change(it => it.enter(weekday, latest))
+  @saved.change(it => it.enter_played(played))
 }

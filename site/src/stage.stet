@@ -20,7 +20,7 @@ fn keep_painting(canvas: HTMLCanvasElement) {
 
 pub view Stage() {
   <canvas
-    key={game.weekday}
+    key={game.occasion}
     role="img"
     aria-label="The ballroom"
     on.mount={await keep_painting(element)}
