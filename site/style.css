@@ -89,7 +89,59 @@ canvas {
 }
 
 .day-picker [role="tabpanel"] { display: grid; gap: 0.2rem; margin: 0; padding: 0 }
+.day-picker [role="tablist"] { justify-content: space-between; gap: 0 }
+.day-picker [role="tab"] { padding-inline: 0.1rem }
 .day-picker h2 { font-size: 1.2rem }
+
+/* The season. Each mark has a shape of its own, as well as a color. */
+
+.season { display: grid; gap: 0.3rem; margin-bottom: 0.3rem }
+.season .is-unplayed { --mark: var(--muted-foreground) }
+.season .is-played { --mark: #ff8d82 }
+.season .is-won { --mark: #6ee7a0 }
+.season .is-ovation { --mark: #ffc233 }
+.season svg { width: 0.8rem; height: 0.8rem; color: var(--mark); stroke-width: 3 }
+.season .is-ovation svg { fill: currentColor }
+
+.bookings { display: grid; grid-template-columns: repeat(10, minmax(0, 1fr)); gap: 1px }
+
+.bookings label {
+  position: relative;
+  display: flex;
+  flex-direction: column;
+  justify-content: center;
+  align-items: center;
+  gap: 0;
+  height: 2.1rem;
+  margin: 0;
+  border-radius: 0.3rem;
+  background: var(--night);
+  font-size: 0.8rem;
+  line-height: 1.2;
+}
+
+.bookings label:has(:checked) { --mark: var(--night); background: var(--cream); color: var(--night) }
+.bookings label:has(:focus-visible) { z-index: 1; outline: 2px solid #f0483e; outline-offset: 1px }
+.bookings input { position: absolute; inset: 0; width: 100%; height: 100%; margin: 0; opacity: 0; cursor: pointer }
+
+.marks { display: flex; flex-wrap: wrap; justify-content: space-between; padding: 0; font-size: 0.7rem }
+.marks li { display: flex; align-items: center; gap: 0.15rem; margin: 0; color: var(--muted-foreground) }
+
+/* A score may take two lines, and the bookings mustn't move as one is chosen. */
+@media (orientation: landscape) {
+  .season ~ .best { min-height: 2lh }
+}
+
+/* Where room is short the instructions go last, so that the whole season is seen together. */
+@media (orientation: portrait), (max-height: 49rem), (pointer: coarse) {
+  .panel:has(.season) > :is(p, .instructions) { order: 1 }
+}
+
+/* A finger needs more room than a mouse. */
+@media (orientation: portrait), (max-height: 32rem), (pointer: coarse) {
+  .bookings { grid-template-columns: repeat(6, minmax(0, 1fr)); gap: 2px }
+  .bookings label { height: 2.75rem }
+}
 
 /* The desk */
 
@@ -220,6 +272,8 @@ canvas {
   main:not(.is-closing) .run-sheet li:not(.next) { display: none }
   :is(.is-briefing, .is-closing) h1 { font-size: 1.4rem }
   .is-briefing .panel { font-size: 0.85rem }
+  .day-picker { padding-inline: 0.5rem }
+  .day-picker [role="tab"] { font-size: 0.75rem }
   .choices { box-shadow: 0 0.5rem 0 0.75rem var(--night) }
   .diagram { padding: 0.25rem }
   .diagram figcaption { font-size: 0.7rem }

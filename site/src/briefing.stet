@@ -1,9 +1,12 @@
-// The opening panel, which explains the game and offers the three days.
+// The opening panel, which explains the game and offers the three days and the season.
 import icons { Icon }
 import widgets/shortcuts { KeyCaps }
 import widgets/tabs
 import ./game
+import ./marks { first_unwon }
 import ./records
+import ./season { booking }
+import ./season_picker { SeasonPicker }
 import ./sound { MuteButton }
 import ./weekend { Weekday }
 
@@ -44,30 +47,55 @@ view Instructions() {
   </ul>
 }
 
-view DayPicker() {
-  live guests = game.scene.day.crowd.guests.size
+// The tab with no weekday is the season's.
+const choices: List<Weekday?> = Weekday.all.map(weekday => some(weekday)) + [none]
 
-  :day(today) = game.occasion else return
+fn choose(choice: Weekday?) {
+  if choice is some(weekday) {
+    game.brief(:day(weekday))
+  } else if game.occasion is :day(_) {
+    game.brief(:booking(first_unwon(records.book)))
+  }
+}
+
+view DayPicker() {
+  live selected = if game.occasion is :day(weekday) { some(weekday) } else { none }
+
   <div class="day-picker">
     <tabs.Tabs
       id="days"
-      aria-label="Day"
-      items={Weekday.all}
-      selected={today}
-      on.select={game.brief(:day(value))}
+      aria-label="Day or season"
+      items={choices}
+      selected={@selected}
+      on.select={choose(value)}
     >
-      view label(weekday) { {weekday.label} }
+      view label(choice) { {choice?.label else "Season"} }
     </tabs.Tabs>
     <tabs.Panel id="days">
-      <h2>{today.motto}</h2>
-      <p class="facts">"{@guests} guests, {game.talks.size} microphones"</p>
-      <p class="muted">{today.hint()}</p>
-      <p class="best">
-        match records.best(game.occasion) {
-          some(best) => "Your best: {best.describe(game.talks.size)}"
-          none => "Not played yet"
+      match game.occasion {
+        :day(weekday) => <Details name={weekday.motto} hint={weekday.hint()}/>
+        :booking(number) => {
+          <SeasonPicker chosen={number}/>
+          <Details
+            name={booking(number).name}
+            hint="Booking {number}. Par is {booking(number).par_seconds} s to spare."
+          />
         }
-      </p>
+      }
     </tabs.Panel>
   </div>
+}
+
+view Details(name: Str, hint: Str) {
+  live guests = game.scene.day.crowd.guests.size
+
+  <h2>{name}</h2>
+  <p class="facts">"{@guests} guests, {game.talks.size} microphones"</p>
+  <p class="muted">{hint}</p>
+  <p class="best">
+    match records.book.best(game.occasion) {
+      some(best) => "Your best: {best.describe(game.talks.size)}"
+      none => "Not played yet"
+    }
+  </p>
 }

@@ -32,7 +32,9 @@ pub view Summary() {
   }
   <div class="choices" inert={@is_new}>
     if @review.is_win and game.occasion is :day(weekday) and weekday.next() is some(tomorrow) {
-      <button class="primary" on.click={game.brief(:day(tomorrow))}>"On to {tomorrow.label}"</button>
+      <button class="primary" on.click={game.brief(:day(tomorrow))}>
+        "On to {tomorrow.label}"
+      </button>
       <button on.click={game.start()}>"Play again"</button>
     } else {
       <button class="primary" on.click={game.start()}>"Play again"</button>

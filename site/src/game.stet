@@ -88,9 +88,7 @@ fn play(seconds: F64) {
   if @seconds_left != left_before and @seconds_left is 1..=3 { sound.countdown() }
 
   // The score doesn't wait for the curtain, since the player may leave before it falls.
-  if @outcomes.size > settled_before and @scene.day.is_over() {
-    records.submit(@scene)
-  }
+  if @outcomes.size > settled_before and @scene.day.is_over() { records.submit(@scene) }
 
   if is_curtain_down(@scene.day) { enter(:closing) }
 }

@@ -27,6 +27,12 @@ pub fn start_day(label: Str = "Friday") -> BrowserTab {
   tab
 }
 
+// A booking's button on the opening screen, whatever its mark.
+pub fn tile(number: Int) -> Text { css(".bookings label:nth-child({number}) input") }
+
+// What the opening screen says of the day or booking that's chosen.
+pub fn details(tab: BrowserTab) -> List<Text> { tab.texts(css("[role=tabpanel] > :is(h2, p)")) }
+
 // Where a place in the hotel is on the canvas, in pixels.
 pub fn on_canvas(tab: BrowserTab, x: F64, y: F64) -> (F64, F64) {
   box = tab.bounding_box(css("canvas"))

@@ -1,6 +1,5 @@
 import ./course { Course }
 import ./day { Day, Outcome }
-import ./schedule { Convention }
 import ./score { Score }
 import ./understudy
 import ./weekend { Weekday }
