@@ -70,7 +70,7 @@ view PauseDialog() {
     <p>"Walk with the arrow keys or WASD, or press where you want to go."</p>
     <shortcuts.Sheet commands={commands}/>
     <footer>
-      <button class="ghost" on.click={game.brief(game.occasion)}>"Choose a day"</button>
+      <button class="ghost" on.click={game.brief(game.occasion)}>{game.occasion.way_back()}</button>
       <button on.click={game.start()}>"Start over"</button>
       <button class="primary" autofocus on.click={game.resume()}>"Resume"</button>
     </footer>

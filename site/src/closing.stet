@@ -31,14 +31,12 @@ pub view Summary() {
     </p>
   }
   <div class="choices" inert={@is_new}>
-    if @review.is_win and game.occasion is :day(weekday) and weekday.next() is some(tomorrow) {
-      <button class="primary" on.click={game.brief(:day(tomorrow))}>
-        "On to {tomorrow.label}"
-      </button>
+    if @review.is_win and game.occasion.next() is some(next) {
+      <button class="primary" on.click={game.brief(next)}>{next.way_on()}</button>
       <button on.click={game.start()}>"Play again"</button>
     } else {
       <button class="primary" on.click={game.start()}>"Play again"</button>
-      <button on.click={game.brief(game.occasion)}>"Choose a day"</button>
+      <button on.click={game.brief(game.occasion)}>{game.occasion.way_back()}</button>
     }
   </div>
 }

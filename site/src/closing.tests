@@ -1,10 +1,13 @@
-import test_tabs { BrowserTab, TestColor, becomes_true, css, wait }
+import test_tabs { BrowserTab, TestColor, becomes_true, css, open_tab, wait }
 import ./digits { digits_at }
 import ./helpers {
-  badge_text, color_at, sit_out_saturday, sit_out_sunday, start_day, wait_for_diagram, win_friday,
+  badge_text, color_at, follow_understudy, sit_out_saturday, sit_out_sunday, start_booking,
+  start_day, tile, wait_for_diagram, win_friday,
 }
 import ./picture { saved_picture }
+import ./season { booking }
 import ./vector { Vector }
+import ./weekend { Weekday }
 
 with test_tabs
 
@@ -94,6 +97,42 @@ test "a won day survives one last flip, and leads on to the next" {
   tab.reload()
   expect tab.texts(css(".best"))
     == ["Your best: 6 of 6 microphones, {total.to_fixed(1)} s to spare"]
+}
+
+fn choices(tab: BrowserTab) -> List<Text> { tab.texts(css(".choices button")) }
+
+test "winning Sunday leads on to booking 1" {
+  set_time_limit(600s)
+  tab = start_day(label: "Sunday")
+  follow_understudy(tab, Weekday.sunday.plan(), 10)
+  wait_for_diagram(tab)
+  expect choices(tab) == ["On to booking 1", "Play again"]
+  tab.click("On to booking 1")
+  expect tab.is_checked(tile(1)) and tab.is_visible("Open the doors")
+}
+
+test "a won booking names its picture, and leads on to the next" {
+  set_time_limit(600s)
+  tab = open_tab("/")
+  start_booking(tab, 10)
+  follow_understudy(tab, booking(10).plan(), 6, lead: 45)
+  wait_for_diagram(tab)
+  expect choices(tab) == ["On to booking 11", "Play again"]
+  _ = saved_picture(tab)
+  expect tab.downloads().map(file => file.name) == ["ballroom-booking-10.png"]
+  tab.click("On to booking 11")
+  expect tab.is_checked(tile(11)) and tab.texts(css(".facts")) == ["400 guests, 8 microphones"]
+}
+
+test "winning the last booking leads back to the season" {
+  set_time_limit(600s)
+  tab = open_tab("/")
+  start_booking(tab, 30)
+  follow_understudy(tab, booking(30).plan(), 10)
+  wait_for_diagram(tab)
+  expect tab.count(css(".reached")) == 10 and choices(tab) == ["Play again", "Back to the season"]
+  tab.click("Back to the season")
+  expect tab.is_checked(tile(30)) and tab.texts(css(".total"))[0].starts_with("1 of 30 won")
 }
 
 test "on a phone, one last tap on the floor doesn't throw the diagram away" {

@@ -1,8 +1,9 @@
 import test_tabs { BrowserTab, TestColor, becomes_true, css, open_tab, wait }
-import ./day { Plan }
+import ./day { Day, Plan }
 import ./hotel
 import ./layouts { Layout }
 import ./season { booking, booking_numbers }
+import ./understudy
 import ./walls { Wall }
 import ./weekend { Weekday }
 
@@ -100,6 +101,34 @@ pub fn win_friday(tab: BrowserTab) {
   }
 
   wait_for_diagram(tab)
+}
+
+pub fn start_booking(tab: BrowserTab, number: Int) {
+  tab.set_frame_rate(4)
+  tab.click("Season")
+  tab.click(tile(number))
+  tab.click("Open the doors")
+}
+
+// Plays a day that has just begun as a person might, twice a second wearing the understudy's badge
+// and pressing `lead` ticks along her route, until `count` microphones are settled. It can't see the
+// crowd, so it's a worse player than she is, and some streams need a longer lead.
+pub fn follow_understudy(tab: BrowserTab, plan: Plan, count: Int, lead: Int = 30) {
+  var twin = Day(plan), tick = 0
+  while twin.outcomes.size < count { understudy.play_tick(edit twin) }
+  route = twin.journal.route
+  tab.set_frame_rate(4)
+  loop {
+    leg = tab.count(css(".reached, .missed"))
+    if leg >= count { return }
+
+    goal = twin.settled(leg)
+    if badge_text(tab) != route[min(tick + 8, goal.tick)].showing.member { tab.press("space") }
+    ahead = if tick + lead < goal.tick { route[tick + lead].place } else { goal.venue.microphone() }
+    send_to(tab, ahead.x, ahead.y)
+    wait(500ms)
+    tick += 15
+  }
 }
 
 // She goes to the Velvet Stage and stays. That has talks 2 and 8, which start 16 and 14 seconds

@@ -34,5 +34,31 @@ pub fn Occasion.par_seconds(self) -> Int {
   }
 }
 
+// What a win leads on to.
+pub fn Occasion.next(self) -> Occasion? {
+  match self {
+    :day(weekday) => if weekday.next() is some(tomorrow) { :day(tomorrow) } else { :booking(1) }
+    :booking(number) => :booking(try BookingNumber.of(number + 1))
+  }
+}
+
+// The words on a button that goes on to this one.
+pub fn Occasion.way_on(self) -> Text {
+  match self {
+    :day(weekday) => "On to {weekday.label}"
+    :booking(number) => "On to booking {number}"
+  }
+}
+
+// The words on a button that goes back to its opening screen.
+pub table Occasion.way_back(self) -> Str {
+  :day(_)     => "Choose a day"
+  :booking(_) => "Back to the season"
+}
+
+expect Occasion.day(:saturday).next() == :day(:sunday)
+  and Occasion.day(:sunday).next() == :booking(1)
+
+expect Occasion.booking(29).next() == :booking(30) and Occasion.booking(30).next() is none
 expect Occasion.day(:friday).saved_name() == "friday"
 expect Occasion.booking(10).saved_name() == "booking-10"

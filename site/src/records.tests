@@ -1,5 +1,9 @@
 import test_tabs { BrowserTab, becomes_true, css, open_tab, wait }
-import ./helpers { send_to, sit_out_saturday, sit_out_sunday, start_day, wait_for_diagram }
+import ./helpers {
+  follow_understudy, send_to, sit_out_saturday, sit_out_sunday, start_booking, start_day, tile,
+  wait_for_diagram,
+}
+import ./season { booking }
 
 with test_tabs
 
@@ -55,6 +59,37 @@ test "a score is saved when the last microphone is settled, even if the player l
   tab.reload()
   expect all_records(tab)
     == ["Not played yet", "Not played yet", "Your best: 2 of 10 microphones, 27.0 s to spare"]
+}
+
+test "each booking keeps its own best score, and Friday's stays" {
+  set_time_limit(900s)
+  tab = open_tab("/")
+  tab.store(:local, storage_key, `{"by_day":{"friday":{"reached":6,"spare_ticks":1230}}}`)
+  start_booking(tab, 1)
+  follow_understudy(tab, booking(1).plan(), 6)
+  wait_for_diagram(tab)
+  expect tab.is_visible("A standing ovation")
+  ovation = tab.texts(css(".score"))[0]
+
+  tab.click("Play again")
+  follow_understudy(tab, booking(1).plan(), 5)
+  wait_for_diagram(tab)
+  expect tab.count(css(".missed")) == 1
+  expect tab.texts(css(".par")) == ["For an ovation, reach them all with 25 s to spare in total."]
+  tab.click("Back to the season")
+  start_booking(tab, 2)
+  wait_for_diagram(tab)
+  expect tab.count(css(".missed")) > 0
+
+  tab.reload()
+  expect all_records(tab)
+    == ["Your best: 6 of 6 microphones, 41.0 s to spare", "Not played yet", "Not played yet"]
+  tab.click("Season")
+  expect tab.is_checked("Booking 2, played") and tab.name_of(tile(1)) == "Booking 1, ovation"
+  expect tab.texts(css(".total")) == ["1 of 30 won, 1 ovation"]
+    and tab.count(css(".bookings .is-unplayed")) == 28
+  tab.click(tile(1))
+  expect tab.texts(css(".best")) == ["Your best: {ovation}"]
 }
 
 test "a damaged record counts as none" {
