@@ -1,4 +1,5 @@
 // The state of the game, and the clock that drives it.
+import ./address { occasion_at }
 import ./controls
 import ./day { Day, Move }
 import ./occasion { Occasion }
@@ -18,7 +19,7 @@ const curtain_ticks = 2 * ticks_per_second
 pub type Phase = briefing | playing | paused | closing
 
 pub var phase = Phase.briefing
-pub var scene = demonstration(:day(:friday))
+pub var scene = demonstration(occasion_at(Window.address()))
 
 pub live occasion = @scene.occasion
 pub live showing = @scene.day.showing
@@ -37,6 +38,16 @@ fn demonstration(of: Occasion) -> Playback {
 pub fn brief(chosen: Occasion) {
   @scene = demonstration(chosen)
   enter(:briefing)
+  address.show(chosen)
+}
+
+// The browser sends this when the player goes to an address, even the one that's showing, and not
+// when the game changes it.
+task follow_address {
+  loop {
+    await Window.wait_for(["popstate"])
+    brief(occasion_at(Window.address()))
+  }
 }
 
 pub fn start() {
