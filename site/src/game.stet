@@ -10,8 +10,12 @@ import ./score { Score }
 import ./sound
 import ./understudy
 
-// The demonstration skips this far into the day, to where the streams are in full flow.
-const demonstration_start = 7 * ticks_per_second
+// The demonstration skips this far into a day, to where the streams are in full flow. Skipping is
+// most of the wait after a choice, and players browse the bookings, so those skip less.
+table demonstration_start(of: Occasion) -> Int {
+  :day(_)     => 7 * ticks_per_second
+  :booking(_) => 2 * ticks_per_second
+}
 
 // The day runs on this long after its last microphone, so that the player sees how that went.
 const curtain_ticks = 2 * ticks_per_second
@@ -31,7 +35,7 @@ pub live seconds_left = @scene.day.seconds_left()
 
 fn demonstration(of: Occasion) -> Playback {
   var today = Day(of.plan())
-  for _ in 0..demonstration_start { understudy.play_tick(edit today) }
+  for _ in 0..demonstration_start(of) { understudy.play_tick(edit today) }
   Playback(of, today)
 }
 

@@ -111,8 +111,8 @@ pub fn start_booking(tab: BrowserTab, number: Int) {
 }
 
 // Plays a day that has just begun as a person might, twice a second wearing the understudy's badge
-// and pressing `lead` ticks along her route, until `count` microphones are settled. It can't see the
-// crowd, so it's a worse player than she is, and some streams need a longer lead.
+// and pressing `lead` ticks along her route, until `count` microphones are settled. It can't see
+// the crowd, so it's a worse player than she is, and some streams need a longer lead.
 pub fn follow_understudy(tab: BrowserTab, plan: Plan, count: Int, lead: Int = 30) {
   var twin = Day(plan), tick = 0
   while twin.outcomes.size < count { understudy.play_tick(edit twin) }
