@@ -274,6 +274,8 @@ canvas {
   .is-briefing .panel { font-size: 0.85rem }
   .day-picker { padding-inline: 0.5rem }
   .day-picker [role="tab"] { font-size: 0.75rem }
+  .panel:has(.season) > h1 { order: 1 }
+  .bookings label { height: 2.1rem }
   .choices { box-shadow: 0 0.5rem 0 0.75rem var(--night) }
   .diagram { padding: 0.25rem }
   .diagram figcaption { font-size: 0.7rem }

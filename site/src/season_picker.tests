@@ -91,7 +91,7 @@ test "on a phone all thirty are in view, and a finger can choose each" {
   }
 }
 
-test "the four tabs and the clock's heading fit in each layout" {
+test "the four tabs, the bookings and the clock's heading fit in each layout" {
   set_time_limit(120s)
   tab = open_season()
   tab.click(tile(30))
@@ -100,6 +100,11 @@ test "the four tabs and the clock's heading fit in each layout" {
     tab.resize(width, height)
     expect not tab.overflows_horizontally(css("html, .day-picker, [role=tablist], .season"))
   }
+
+  // On a phone's side, the last row is still above the button.
+  tab.resize(800, 360)
+  last = tab.bounding_box(tile(30))
+  expect last.y + last.height <= tab.bounding_box("Open the doors").y <= 360.0
 
   tab.click("Open the doors")
   for (width, height) in sizes {
