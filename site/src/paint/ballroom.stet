@@ -60,9 +60,10 @@ fn sign(brush: Brush, venue: Venue, session: Session?) {
   wanted = session.map(current => sign_gap + brush.width_of(current.title, title_font)) else 0.0
   rest = min(wanted, sign_width - name_width)
 
-  // The board covers any hats and ripples that reach over the wall.
+  // The board covers any hats and ripples that reach over the wall, out to the canvas's edge.
+  top = if brush.pixel(venue.forward()).y < 0.0 { -44.0 } else { -52.0 }
   scenery.along_wall(brush, venue)
-  brush.block(-(name_width + rest) / 2.0, -44.0, name_width + rest, 88.0, "#0a161c")
+  brush.block(-(name_width + rest) / 2.0, top, name_width + rest, 96.0, "#0a161c")
   brush.write(venue.label, -rest / 2.0, 3.0, name_font, "#f3ead6")
   if session is some(current) {
     (x, color) = ((name_width + sign_gap) / 2.0, color_of(current.convention))
