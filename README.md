@@ -2,7 +2,7 @@
 
 The beekeepers and the magicians have booked the same room, and you're the coordinator. Reach every microphone before its talk starts. You're too slow to do that on foot, so ride the crowds: people sweep along anyone who wears their badge, and step aside for a stranger. Colleagues who are standing still will hold you up with small talk.
 
-There are three days, with 320 to 480 guests, and each takes about two minutes or less. A day ends with a diagram of its flows and your route, which you can look at leg by leg, or save as a picture. Your browser keeps your best score for each day.
+There are three days and a season of thirty bookings, with 320 to 480 guests, and none takes over two and a half minutes. A day ends with a diagram of its flows and your route, which you can look at leg by leg, or save as a picture. Your browser keeps your best score for each day and each booking.
 
 | To | Keys | Mouse or finger |
 |-|-|-|
@@ -14,13 +14,13 @@ There are three days, with 320 to 480 guests, and each takes about two minutes o
 It's a web page written in Stet, and Stet's pages are experimental. It has only been tried in Chromium.
 
     stet run --watch    # serves the page, and needs Node 22.15 or later
-    stet test           # the page tests need Chromium
+    stet test           # needs Chromium, and takes about a quarter of an hour
     stet prove
     stet release        # writes the site to site/dist
 
 ## The season
 
-"Season" has thirty bookings, which are played like days, and are the same on every visit. One trick nearly wins the three days: when a microphone becomes the next, wear its talk's badge, press it once, and wait. It wins no booking, since the stream that you need is often the other convention's.
+"Season" has thirty bookings, which are played like days, and are the same on every visit. One trick nearly wins the three days: when a microphone becomes the next, wear its talk's badge, press it once, and wait. It wins no booking, so you have to look for the stream that's going your way, whoever's it is.
 
 | Bookings | Guests | Microphones | The trick misses at least |
 |-|-|-|-|
@@ -38,20 +38,20 @@ To help you read the room, on the three days too:
 
 ## The rules that it keeps
 
-The proofs are about calls that return. That the game never panics is only tested. No proof covers what's painted, or what the page shows.
+The proofs are about calls that return. That the game never panics is only tested. No proof covers what's painted, or what the page shows. What's proved of a day holds for a booking too.
 
 **Nobody walks through a partition, whatever is pressed.**
 
 - Proved: a day's walls are the hotel's and its own partitions, all day, and each has some thickness. Nobody stands in one, including the coordinator, and no point of anyone's step touches one. Between two ticks, the place given to the painter is on that person's step, to the millimeter, and in no wall. No stride of a guest's trail for the closing diagram touches a wall.
 - Checked at run time: a day with a partition on someone's opening spot panics, and doesn't start.
-- Only tested: that there's a way round the walls to every venue, from each half-meter square of each day's floor, and that people, trails and walls are painted at the places given.
+- Only tested: that there's a way round the walls to every venue, from each half-meter square of each day's floor and of the season's eight layouts, and that people, trails and walls are painted at the places given.
 
 **In an empty hotel, one press gets her to any place where she can stand, from any other.**
 
 She walks straight if the line is open, and otherwise goes round the partitions and through the doorways. That takes at most a fifth longer than the shortest way, plus a second. If a stream carries her off, she goes on from where she is. A press never flips her badge or looks for a stream. A press on a wall or outside the hotel means the nearest place where she can stand, and her dot shows there. Dragging works the same way, and the keys only ever walk her the way that they point.
 
 - Proved: her destination is inside the hotel and clear of every wall, and it's the very place that was pressed if she can stand there.
-- Only tested: that she gets there. On each day's floor she's timed against a string that's pulled tight round the walls, between every two of the spots that hug a wall's corner or the middle of its face, and between places drawn at random. The same goes for lines that only just clear two of the corners.
+- Only tested: that she gets there. On each day's floor, and in each of the season's layouts, she's timed against a string that's pulled tight round the walls, between every two of the spots that hug a wall's corner or the middle of its face, and between places drawn at random. The same goes for lines that only just clear two of the corners.
 - Only tested: that the destination is the nearest such place, that an open line is walked straight, that she keeps to one of two equal ways, and that she comes back from a stream. So is turning a press on the screen into a place: page tests press and drag, also on an upright phone, and look for her and her dot.
 - Measured by hand: that a drag stays smooth. Finding the way takes about a quarter of a millisecond for each move of a finger.
 
@@ -63,7 +63,7 @@ She walks straight if the line is open, and otherwise goes round the partitions 
 **Each guest heads for a session on their own convention's schedule.**
 
 - Proved: the session that a guest has chosen is always of their own convention and track, and depends only on the program, their ticket and the time. They choose it at most 15 seconds before it starts, and with 7 seconds to go they've given up any that's earlier in the program.
-- Only tested: that each program is in order of time, and that they walk there. Every guest gets to each of their sessions at most ten seconds late, on all three days, while she drifts, plays to win, blocks a doorway as a stranger, keeps flipping in one, or keeps stepping in front of one guest. The same goes for four corners on Friday. On trips that are drawn at random from the three days, a guest arrives within 17 seconds of being called, even if she's put back in their way at every tick.
+- Only tested: that each program is in order of time, and that they walk there. Every guest gets to each of their sessions at most ten seconds late, on all three days, while she drifts, plays to win, blocks a doorway as a stranger, keeps flipping in one, or keeps stepping in front of one guest. The same goes for four corners on Friday, and for every booking while she drifts, plays to win or blocks one doorway. On trips that are drawn at random from the days and the bookings, a guest arrives within 17 seconds of being called, even if she's put back in their way at every tick.
 
 **Guests react only to the badge that's showing.**
 
@@ -75,16 +75,27 @@ She walks straight if the line is open, and otherwise goes round the partitions 
 - Proved: a day has a microphone for each talk in its program. Each tick judges the first that's unsettled, and no other. It's "reached" just when she's within 1.1 meters before the starting tick, with the time that's left to spare, and "missed" from that tick on. A settled outcome never changes.
 - Only tested: where the microphones stand, and the formula for a distance.
 
-**Each day keeps its best score, and more microphones beat more spare time.**
+**Each day and each booking keeps its best score, and more microphones beat more spare time.**
 
-- Proved: a score counts the microphones reached, and adds up their spare times, each to the nearest tenth of a second. A win takes them all, and an ovation takes par too. Entering a score leaves that day's record as the better of the two, and the other days' as they were. Only a finished day's score is entered, and the demonstration enters none.
-- Only tested: that a finished day does get entered, under its own name, that it's held to its own par, and that the browser keeps it.
+- Proved: a score counts the microphones reached, and adds up their spare times, each to the nearest tenth of a second. A win takes them all, and an ovation takes par too. Entering a score leaves that record as the better of the two. A booking's mark goes by its own best score, its own par and its own number of talks. The season begins on the first booking that isn't won, or on 1 if all are.
+- Only tested: that a finished day does get entered, that the closing screen holds it to its own par, and that the browser keeps it, beside any scores from before the season. So are counting a booking's talks, and the season's total.
 
 **A score counts only for the day or booking on which it was played.**
 
+- Proved: what's being played always has the program and the partitions of the day or booking that it's named for. Entering its score changes that record, and no other. Only a finished day's score is entered, and the demonstration enters none.
+- Only tested: that the one that's chosen, by a button or by the address, is the one that's played and whose record is shown.
+
 **Every booking can be won with an ovation, and the trick wins none.**
 
+- Only tested, by playing all thirty: the automatic player flips at most twice a second, reaches every microphone with at least 1.5 seconds to spare, and gets an ovation. Par is 85% of her total. The trick misses as many as the table says, whether it's played at once or half a second late. The same trick takes 23 of the three days' 24 microphones.
+- Only tested: each booking's size, that its last talk starts within 150 seconds, that both conventions give talks, that it has no title twice, and that its layout differs from the one before.
+- Checked once, when the programs were chosen: the trick misses as many with 24 different timings of up to a second, some with the press a little off the microphone. It also loses with the opposite badge, and with one badge throughout.
+
 **A notice names the place where those guests really go.**
+
+- Proved: when each of a track's 80 guests sets off, their schedule changes from the venue that has the notice to the one that it names. The notice is their convention's, and is up from three seconds before the first sets off until the last does. There are no other notices, and they depend only on the program and the time, so a flip changes none.
+- Only tested: that the guests walk there, and on the whole start within 30 degrees of the arrow, on every day and booking. So is that no venue has two notices at once.
+- Only tested: the painting. Cards are clear of every ring, sign and other card, she's painted in front of them, and their letters are 12 pixels high at 390 by 800. Page tests read the color, the emblem and the number of lines of Friday's first four, and two of their arrows. No test reads the letters themselves.
 
 **The closing diagram shows the day's flows, with her route on top.**
 
@@ -105,11 +116,12 @@ Mute is one setting, which the browser keeps. Using it neither starts nor resume
 
 These are only tested too:
 
-- A simple automatic player can win each day and meet its par. She loses each day if she never flips, or if the hotel is empty.
-- The controls, and what the clock, the run sheet, the head count and the score say.
+- A simple automatic player can win each day and meet its par. She loses each day and each booking if she never flips, or if the hotel is empty.
+- The controls, the address, choosing a booking and going on to the next, and what the clock, the run sheet, the head count and the score say.
+- On one of Saturday's signs, the venue's name keeps its width beside a talk's title.
 - The countdown beeps with 3, 2 and 1 seconds left. The opening, a flip and each verdict have their tones, and nothing else sounds in half a minute of standing still.
 
-No test hears what the browser makes of a tone, or reads the signs and labels on a canvas.
+No test hears what the browser makes of a tone, or reads the words of the signs and labels on a canvas. Choosing a booking was timed by hand, at about 0.2 seconds, and just under a second at worst with the processor slowed fourfold.
 
 ## Where the brief was silent
 
@@ -120,6 +132,10 @@ No test hears what the browser makes of a tone, or reads the signs and labels on
 - A score is saved as soon as the last microphone is settled.
 - The buttons that leave the closing diagram wait a second, so that a last tap can't dismiss it.
 - A day's program is the same each time, so it can be learned and scores can be compared.
+- Choosing replaces the address, so Back doesn't step through every choice. Only `#booking=1` to `#booking=30`, spelled just so, name a booking.
+- A booking that's finished with a miss counts as played. One that's left unfinished stays as it was.
+- Notices show in the demonstration too. On the smallest phones their letters shrink below 12 pixels, so that two cards can't touch.
+- On a phone or in a short window, the instructions move below the season, so that all thirty bookings are in view.
 - The game pauses when its window loses the focus.
 
 ## The code
@@ -128,16 +144,20 @@ It's all in site/src. The steering only proposes steps, in floating point. `floo
 
 | Part | Files |
 |-|-|
-| Rules with claims | `walls`, `floor`, `schedule`, `crowd`, `course`, `day`, `score`, `record_book` |
+| Rules with claims | `walls`, `floor`, `schedule`, `crowd`, `course`, `day`, `score`, `record_book`, `marks`, `notices` |
 | How people move | `wayfinding`, `formations`, `steering`, `badge`, `understudy` |
 | The hotel and its three days | `hotel`, `weekend` |
+| The season | `season`, `layouts`, `bookings/`, and `occasion`, which is a day or a booking |
 | Time and history, also with claims | `playback`, `journal` |
-| The page's state | `game`, `controls`, `records`, `sound`, `speaker` |
-| Views | `app`, `briefing`, `desk`, `run_sheet`, `stage`, `closing` |
+| The page's state | `game`, `address`, `controls`, `records`, `sound`, `speaker` |
+| Views | `app`, `briefing`, `season_picker`, `desk`, `run_sheet`, `stage`, `closing` |
 | Drawing | `paint/` |
+
+The bookings' programs were found by a one-off search, which added a talk at a time and simulated the automatic player and the trick. They're plain data now, and can be edited by hand. A change to the steering may unsettle them, and `season.tests` then says which.
 
 The page uses Stet's look, icons, tabs, dialog and shortcuts. It leaves out these parts:
 
-- **toasts**, since a verdict belongs where the player is looking, and a toast would cover floor that she may need to press.
+- **toasts**, since a verdict belongs where the player is looking, and a toast would cover floor that she may need to press. A notice has to stand at its venue, behind her.
 - **data_table**, since the run sheet is a numbered list in a fixed order, with nothing to sort or filter.
-- **tooltips**, since the only buttons without words are the usual pause and mute.
+- **tooltips**, since the only buttons without words are the usual pause and mute, and the season's marks have a key.
+- **list_keys**, since the bookings are radio buttons, which have their own arrow keys.
