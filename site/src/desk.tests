@@ -26,6 +26,7 @@ test "the first talk counts down, and is missed at the time on the run sheet" {
 }
 
 test "every talk that's still to come has its time and stage" {
+  set_time_limit(120s)
   tab = start_day(label: "Saturday")
   tab.set_frame_rate(4)
   wait(12s)

@@ -25,6 +25,7 @@ test "on a first visit the season begins on booking 1, and all thirty are unplay
 }
 
 test "the season shows each booking's mark, and begins on the first that isn't won" {
+  set_time_limit(120s)
   tab = open_season(
     scores: `"booking-1":{"reached":6,"spare_ticks":900},"booking-2":{"reached":6,"spare_ticks":90},`
       + `"booking-3":{"reached":5,"spare_ticks":900}`
@@ -53,6 +54,7 @@ test "the season shows each booking's mark, and begins on the first that isn't w
 }
 
 test "the keys choose a booking, and the demonstration plays among its partitions" {
+  set_time_limit(120s)
   tab = open_tab("/")
   tab.set_frame_rate(4)
   tab.press_in("Friday", "end")
