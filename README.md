@@ -8,6 +8,7 @@ There are three days and a season of thirty bookings, with 320 to 480 guests, an
 |-|-|-|
 | Walk | Arrows or WASD | Press where you want to go, or drag |
 | Flip your badge | Space | Press the badge, or right-click the floor |
+| Go back five seconds | Backspace | Press the back arrow, beside Pause |
 | Pause | Escape | Press the pause button |
 | Mute | Tab to the speaker, then Enter | Press the speaker, on the opening screen, beside the clock or in the pause dialog |
 
@@ -17,6 +18,12 @@ It's a web page written in Stet, and Stet's pages are experimental. It has only 
     stet test           # needs Chromium, and takes about a quarter of an hour
     stet prove
     stet release        # writes the site to site/dist
+
+## Going back
+
+Three times in a day or a booking, you can go back five seconds. The clock, the coordinator, her badge, the guests and the run sheet are put back as they were then, or at the start if the day is younger than that. Play goes straight on, with no sound and no penalty, and the closing diagram leaves out whatever was undone.
+
+The place that you last pressed is forgotten, and a walking key that's held keeps working. The button shows how many uses are left. "Start over" and "Play again" give three again.
 
 ## The season
 
@@ -129,7 +136,8 @@ No test hears what the browser makes of a tone, or reads the words of the signs 
 - A missed microphone doesn't end the day.
 - A stranger can slow guests who are between sessions, but can't shut them in. In a doorway or a corner they squeeze past. She may hold one up for some seconds, but once they're running late they keep their pace, and only sidestep.
 - A badge can't be read through a wall or a partition.
-- A score is saved as soon as the last microphone is settled.
+- A score is saved as soon as the last microphone is settled. Play runs on for two seconds after that, and the player can still go back. The saved score then stays, unless the second finish beats it.
+- Going back always takes a use, even at the very start of a day. A finger or a mouse button that's still down on the floor steers again as soon as it moves.
 - The buttons that leave the closing diagram wait a second, so that a last tap can't dismiss it.
 - A day's program is the same each time, so it can be learned and scores can be compared.
 - Choosing replaces the address, so Back doesn't step through every choice. Only `#booking=1` to `#booking=30`, spelled just so, name a booking.
