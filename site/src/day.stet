@@ -38,16 +38,15 @@ pub type Day {
     }
   }
   // The journal has this day's walls, and her route up to this tick.
-  claim @journal.walls == @crowd.floor.walls and @journal.route.size == @crowd.tick + 1
+  claim @journal.walls == @crowd.floor.walls and @journal.is_up_to(@crowd.tick)
   claim identical(@journal.route[@crowd.tick].place, Vector.of(@crowd.floor.coordinator))
-  // What's settled stays settled.
-  claim every method {
-    @talks == old @talks
-      and @outcomes.size >= old @outcomes.size
-      and @outcomes[..old @outcomes.size] == old @outcomes
+  claim every method { @talks == old @talks }
+  // What's settled stays settled, and nobody jumps, unless the day goes back.
+  claim every method except [return_to] {
+    @outcomes.size >= old @outcomes.size and @outcomes[..old @outcomes.size] == old @outcomes
   }
-  claim every method except [advance] { @outcomes == old @outcomes }
-  claim every method { is_fair_move(old @crowd.floor, @crowd.floor) }
+  claim every method except [advance, return_to] { @outcomes == old @outcomes }
+  claim every method except [return_to] { is_fair_move(old @crowd.floor, @crowd.floor) }
 
 pub fn Day.new(plan: Plan) -> Day {
   claim result.crowd.program == plan.program
@@ -130,6 +129,41 @@ pub fn Day.advance(edit self, heading: Vector) {
   talk = @next_talk() else return
   is_there = @crowd.coordinator().distance_to(talk.venue.microphone()) <= arms_reach
   if judge(talk.start_tick(), @crowd.tick, is_there) is some(outcome) { @outcomes.push(outcome) }
+}
+
+// Enough of a day to return to it. The outcomes and the journal only grow, so they can be cut back,
+// and only the proofs keep the whole.
+pub type Snapshot {
+  crowd: Crowd,
+  showing: Convention,
+  settled: Int,
+  pub readonly whole: ProofOnly<Day>,
+}
+  claim identical(@crowd, @whole.crowd)
+  claim @showing == @whole.showing and @settled == @whole.outcomes.size
+
+pub fn Day.snapshot(self) -> Snapshot {
+  claim identical(result.whole, self)
+
+  Snapshot { crowd: @crowd, showing: @showing, settled: @outcomes.size, whole: proof_only(self) }
+}
+
+// The later day has the same program, and has only added to what this one had settled and noted.
+pub spec fn Day.leads_to(self, later: Day) -> Bool {
+  @crowd.program == later.crowd.program
+    and @outcomes.size <= later.outcomes.size
+    and @outcomes == later.outcomes[..@outcomes.size]
+    and @journal.leads_to(later.journal)
+}
+
+pub fn Day.return_to(edit self, earlier: Snapshot) {
+  proved require earlier.whole.leads_to(self)
+  claim identical(self, earlier.whole)
+
+  @crowd = earlier.crowd
+  @showing = earlier.showing
+  @outcomes.truncate(earlier.settled)
+  @journal.cut_back_to(@crowd.tick)
 }
 
 // All that a player can do in one tick.

@@ -86,3 +86,22 @@ test "the crowd is the same however many flips led to the badge that's showing" 
 
   expect steady.crowd == fidgety.crowd
 }
+
+// She reaches the first microphone at about tick 64 and misses the second at 90. The guests' places
+// are noted at every eighth tick.
+test "a day returns to just what it was, and the same moves give the same day again" {
+  tick = each(0, 1, 7, 8, 9, 70, 89, 90)
+  var day = day_with([talk(3, :crystal), talk(3, :opal)])
+  run(edit day, tick, north)
+  (earlier, snapshot) = (copy day, day.snapshot())
+  day.flip_badge()
+  run(edit day, 100, north)
+  later = copy day
+  expect later.outcomes is [:reached(_), :missed]
+
+  day.return_to(snapshot)
+  expect day == earlier
+  day.flip_badge()
+  run(edit day, 100, north)
+  expect day == later
+}

@@ -37,6 +37,24 @@ pub fn Journal.note(edit self, crowd: Crowd, showing: Convention) {
   if crowd.tick % ticks_per_census == 0 { @censuses.push(crowd.floor.guests) }
 }
 
+// Forgets all that was noted after this tick.
+pub fn Journal.cut_back_to(edit self, tick: Int) {
+  @route.truncate(tick + 1)
+  @censuses.truncate(tick / ticks_per_census + 1)
+}
+
+pub spec fn Journal.is_up_to(self, tick: Int) -> Bool {
+  @route.size == tick + 1 and @censuses.size == tick / ticks_per_census + 1
+}
+
+pub spec fn Journal.leads_to(self, later: Journal) -> Bool {
+  @walls == later.walls
+    and @route.size <= later.route.size
+    and @censuses.size <= later.censuses.size
+    and identical(@route[..], later.route[..@route.size])
+    and identical(@censuses[..], later.censuses[..@censuses.size])
+}
+
 pub fn Journal.route_in(self, span: Span) -> [Footprint] { @route[span.first..span.last + 1] }
 
 // The walks that one guest took, leaving out the time that they spent standing.
