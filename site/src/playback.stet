@@ -1,6 +1,6 @@
 // Runs a day in real time. The rules move in whole ticks, so a day goes the same way on any screen,
 // and people are drawn partway between their last two places.
-import ./day { Day, Move }
+import ./day { Day, Move, Snapshot }
 import ./floor { Floor, is_fair_move }
 import ./hotel
 import ./occasion { Occasion }
@@ -8,17 +8,34 @@ import ./schedule { ticks_per_second }
 import ./vector { Vector, meters }
 import ./walls { Point, Thousandths, Wall, is_clear, partway }
 
-// `blend` is how much of a tick has passed since the last one.
+const rewinds_per_day = 3
+const rewind_ticks = 5 * ticks_per_second
+
+// `blend` is how much of a tick has passed since the last one. `recent` has the day as each of its
+// latest ticks left it, as far back as the rewinds that are left could go.
 pub type Playback {
   pub readonly occasion: Occasion,
   pub readonly day: Day,
   before: Floor,
   blend: F64 = 0.0,
+  pub readonly rewinds_left: Int,
+  recent: List<Snapshot>,
 }
   claim is_fair_move(@before, @day.crowd.floor)
   // What's being played is that occasion's own program, among its own partitions.
   claim is_of(@day, @occasion)
   claim every method { @occasion == old @occasion }
+  // Nobody goes back more than three times: the clock can't go back without using one up.
+  claim 0 <= @rewinds_left <= 3
+  claim every method {
+    if @day.crowd.tick < old @day.crowd.tick { @rewinds_left < old @rewinds_left }
+  }
+  claim every method except [go_back] { @rewinds_left == old @rewinds_left }
+  claim @recent.size == min(@day.crowd.tick, @rewinds_left * rewind_ticks) + 1
+  claim every i, snapshot in @recent {
+    snapshot.whole.crowd.tick == @day.crowd.tick - (@recent.size - 1 - i)
+      and snapshot.whole.leads_to(@day)
+  }
 
 pub spec fn is_of(day: Day, occasion: Occasion) -> Bool {
   day.crowd.program == occasion.plan().program
@@ -27,8 +44,12 @@ pub spec fn is_of(day: Day, occasion: Occasion) -> Bool {
 
 pub fn Playback.new(occasion: Occasion, take day: Day) -> Playback {
   proved require is_of(day, occasion)
+  claim if day.crowd.tick == 0 { result.rewinds_left == 3 }
+  claim identical(result.day, day) and identical(result.recent[0].whole, day)
 
-  Playback { occasion, before: day.crowd.floor, day }
+  // The demonstration joins a day partway, so it has no past to go back to.
+  rewinds_left = if day.crowd.tick == 0 { rewinds_per_day } else { 0 }
+  Playback { occasion, before: day.crowd.floor, rewinds_left, recent: [day.snapshot()], day }
 }
 
 // The player only chooses each move, so can't put the day more than a tick ahead of `before`.
@@ -36,10 +57,44 @@ pub fn Playback.run(edit self, seconds: F64, next_move: fn(Day) -> Move) {
   @blend += seconds * F64(ticks_per_second)
   while @blend >= 1.0 {
     @blend -= 1.0
-    move = next_move(@day)
-    @before = @day.crowd.floor
-    move.make(edit @day)
+    @play_tick(next_move(@day))
   }
+}
+
+fn Playback.play_tick(edit self, move: Move) {
+  // What's kept for this tick is the day itself, and what's kept for the others stays as it was.
+  claim identical(@kept_at(@day.crowd.tick), @day)
+  claim every tick in @day.crowd.tick + 1 - @recent.size..@day.crowd.tick {
+    identical(@kept_at(tick), (old self).kept_at(tick))
+  }
+
+  @before = @day.crowd.floor
+  move.make(edit @day)
+  @recent.push(@day.snapshot())
+  if @recent.size > @rewinds_left * rewind_ticks + 1 { _ = @recent.remove(0) }
+}
+
+// Returns false if there's no rewind left.
+pub fn Playback.go_back(edit self) -> Bool {
+  claim result == (old @rewinds_left > 0)
+  claim if not result { identical(self, old self) }
+  claim if result {
+    @rewinds_left == old @rewinds_left - 1
+      and @day.crowd.tick == max(old @day.crowd.tick - 5 * ticks_per_second, 0)
+      and identical(@day, (old self).kept_at(@day.crowd.tick))
+      and identical(@recent[..], (old @recent)[..@recent.size])
+  }
+
+  if @rewinds_left == 0 { return false }
+  @rewinds_left -= 1
+  @recent.truncate(max(@recent.size - rewind_ticks, 1))
+  @day.return_to(@recent[@recent.size - 1])
+  @before = @day.crowd.floor
+  true
+}
+
+spec fn Playback.kept_at(self, tick: Int) -> Day {
+  @recent[@recent.size - 1 - (@day.crowd.tick - tick)].whole
 }
 
 pub fn Playback.flip_badge(edit self) { @day.flip_badge() }

@@ -1,3 +1,4 @@
+import ./season { booking }
 import ./understudy
 import ./weekend { Weekday }
 
@@ -38,4 +39,72 @@ test "people are drawn as far through their last step as the clock is through a 
   // Both she and the first guest are on the move, so a wrong share would show.
   expect hers.distance_to(later.crowd.coordinator()) > 0.01
   expect playback.guest(0).distance_to(later.crowd.place_of(0)) > 0.01
+}
+
+fn run_ticks(edit playback: Playback, ticks: Int, next_move: fn(Day) -> Move) {
+  end = playback.day.crowd.tick + ticks
+  while playback.day.crowd.tick < end { playback.run(1.0 / 32.0, next_move) }
+}
+
+fn stand_still(_day: Day) -> Move { Move { heading: Vector {} } }
+
+fn friday_after(ticks: Int) -> Playback {
+  var playback = Playback(:day(:friday), Day(Weekday.friday.plan()))
+  run_ticks(edit playback, ticks, stand_still)
+  playback
+}
+
+test "five seconds after going back, she and every guest are where they were the first time" {
+  set_time_limit(120s)
+  var playback = friday_after(360)
+  first_time = copy playback.day
+  expect playback.go_back() and playback.day == friday_after(210).day
+
+  // Nobody is drawn on their way back from where they were.
+  expect playback.coordinator() == playback.day.crowd.coordinator()
+  run_ticks(edit playback, 150, stand_still)
+  expect playback.day == first_time
+  expect (first_time.crowd.floor.inside, first_time.crowd.floor.outside) == (189, 131)
+}
+
+test "a young day goes back to its start, even if she flipped before the first tick" {
+  var playback = friday_after(0)
+  playback.flip_badge()
+  run_ticks(edit playback, each(0, 1, 149, 150), understudy.next_move)
+  expect playback.go_back() and playback.day == Day(Weekday.friday.plan())
+  expect playback.rewinds_left == 2
+}
+
+test "three rewinds in a row undo fifteen seconds, and there's no fourth" {
+  set_time_limit(120s)
+  var playback = friday_after(500)
+  for tick in [350, 200, 50] {
+    expect playback.go_back() and playback.day.crowd.tick == tick
+  }
+
+  expect playback.day == friday_after(50).day
+  run_ticks(edit playback, 160, stand_still)
+  expect not playback.go_back() and playback.day.crowd.tick == 210
+}
+
+// The model keeps only the moves that haven't been undone, and plays them on a new day.
+test "a day with rewinds is the day of the moves that are left" {
+  set_time_limit(240s)
+  spells = each([470, 10, 160, 20], [151, 149, 300, 5])
+  var playback = Playback(:booking(1), Day(booking(1).plan())), moves = List<Move>()
+  for i, ticks in spells {
+    for _ in 0..ticks {
+      // Each spell is played its own way, so that what was undone would show.
+      heading = understudy.heading(playback.day) + Vector(0.0, 0.2 * F64(i))
+      move = Move { flips: moves.size % (47 + i) == 0, heading: heading.with_length(1.0) }
+      run_ticks(edit playback, 1, _ => move)
+      moves.push(move)
+    }
+
+    expect playback.go_back() == (i < 3)
+    if i < 3 { moves.truncate(max(moves.size - 150, 0)) }
+    var model = Day(booking(1).plan())
+    for move in moves { move.make(edit model) }
+    expect playback.day == model
+  }
 }
