@@ -147,7 +147,10 @@ canvas {
 
 .clock { display: flex; align-items: center }
 .clock h1 { flex: 1; font-size: 1.25rem; white-space: nowrap }
-.clock time { font-weight: normal; font-variant-numeric: lining-nums tabular-nums }
+.clock time { display: block; font-weight: normal; font-variant-numeric: lining-nums tabular-nums }
+
+.go-back { gap: 0.1rem; touch-action: none }
+.go-back span { font-size: 0.8rem; font-weight: bold; font-variant-numeric: tabular-nums }
 
 .lanyard { display: block; width: 100%; padding: 0; perspective: 40rem; touch-action: none }
 
@@ -306,11 +309,10 @@ canvas {
   :is(.is-playing, .is-paused) .run-sheet li:not(.next) { display: none }
   .clock { grid-area: clock }
   .clock h1 { width: 4.75rem; font-size: 0.95rem }
-  .clock time { display: block }
-  .head-count { grid-area: count; white-space: nowrap }
+  .head-count { grid-area: count; align-self: center; white-space: nowrap }
   .head-count dd { font-size: 1rem }
   .head-count dt { font-size: 0.65rem }
-  .head-count div + div::before { top: 0 }
+  .head-count div + div::before { top: 0; font-size: 0.85rem; line-height: 1.5rem }
   .coach { grid-area: coach }
   .lanyard { grid-area: badge }
   .name-tag { grid-template-columns: auto 11rem; justify-content: center; padding-block: 0.3rem }
@@ -321,4 +323,14 @@ canvas {
   .diagram header > button { flex: 1 }
   .diagram [role="tablist"] { flex-basis: 100%; max-width: none }
   dialog footer { flex-direction: column-reverse; align-items: stretch }
+}
+
+/* On the narrowest phones, the head count has no room beside the three buttons. */
+@media (orientation: portrait) and (max-width: 23rem) {
+  :is(.is-playing, .is-paused) {
+    grid-template: "clock" auto "count" auto "next" auto "stage" 1fr "coach" auto "badge" auto / minmax(0, 1fr);
+  }
+
+  .head-count div { flex-direction: row-reverse; justify-content: center; align-items: baseline; gap: 0.25rem }
+  .head-count dd { font-size: 0.85rem; line-height: 1.5rem }
 }

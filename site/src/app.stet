@@ -14,10 +14,11 @@ with Speaker = BrowserSpeaker {}
 // Every sound goes through the one function that heeds Mute.
 claim never uses Speaker except [sound.play]
 
-type Shortcut = flip | pause
+type Shortcut = flip | go_back | pause
 
 const commands: List<Command<Shortcut>> = [
   Command { id: Shortcut.flip, label: "Flip your badge", keys: "space" },
+  Command { id: Shortcut.go_back, label: "Go back five seconds", keys: "backspace" },
   Command { id: Shortcut.pause, label: "Pause or resume", keys: "escape" },
 ]
 
@@ -31,6 +32,7 @@ fn press_key(event: KeyEvent) {
     none => controls.press_key(event)
     some(_) if event.repeat => return
     some(:flip) => game.flip_badge()
+    some(:go_back) => game.go_back()
     some(:pause) => game.pause()
   }
 }

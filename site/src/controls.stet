@@ -50,6 +50,8 @@ pub fn move_pointer(event: PointerEvent, walls: [Wall]) {
 
 pub fn release_pointer(event: PointerEvent) { @held_pointers.swap_remove(event.id) }
 
+pub fn forget_destination() { @course = none }
+
 pub fn release_all() {
   @held_keys = Set<Text>()
   @held_pointers = Set<Int>()

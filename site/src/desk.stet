@@ -12,6 +12,7 @@ pub view Desk() {
   <header class="clock">
     <h1>"{game.occasion.label()} " <time>{@clock}</time></h1>
     <MuteButton/>
+    <GoBackButton/>
     <button class="icon ghost" aria-label="Pause" on.click={game.pause()}>
       <Icon name={icons.pause}/>
     </button>
@@ -20,6 +21,22 @@ pub view Desk() {
   <Coach/>
   <RunSheet/>
   <HeadCount/>
+}
+
+// Like the badge, it acts as soon as it's pressed, so that a second finger can use it. An Enter
+// that's held down would click it again and again.
+view GoBackButton() {
+  <button
+    class="icon ghost go-back"
+    aria-label="Go back five seconds"
+    aria-description="{game.rewinds_left} left"
+    disabled={game.rewinds_left == 0}
+    on.pointerdown={if event.button == 0 { game.go_back() }}
+    on.click={if event.click_count == 0 { game.go_back() }}
+    on.keydown={if event.repeat and event.key == "Enter" { event.prevent_default() }}
+  >
+    <Icon name={icons.undo_2}/><span>"{game.rewinds_left}"</span>
+  </button>
 }
 
 view Coach() {

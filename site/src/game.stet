@@ -8,6 +8,7 @@ import ./records
 import ./schedule { ticks_per_second }
 import ./score { Score }
 import ./sound
+import ./speaker { Speaker }
 import ./understudy
 
 // The demonstration skips this far into a day, to where the streams are in full flow. Skipping is
@@ -32,6 +33,7 @@ pub live talks = @scene.day.talks
 pub live outcomes = @scene.day.outcomes
 pub live score = Score.of(@outcomes)
 pub live seconds_left = @scene.day.seconds_left()
+pub live rewinds_left = @scene.rewinds_left
 
 fn demonstration(of: Occasion) -> Playback {
   var today = Day(of.plan())
@@ -79,6 +81,13 @@ pub fn flip_badge() {
   if @phase != :playing { return }
   @scene.flip_badge()
   sound.flip(@showing)
+}
+
+pub fn go_back() {
+  claim never uses Speaker
+
+  if @phase != :playing { return }
+  if @scene.go_back() { controls.forget_destination() }
 }
 
 task keep_time {

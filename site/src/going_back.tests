@@ -1,0 +1,193 @@
+// The clock shows five minutes for each second of play.
+import test_tabs { BrowserTab, becomes_true, css, open_blank_tab, open_tab, wait }
+import ./helpers {
+  badge_text, color_at, is_coordinator_at, on_canvas, send_to, start_day, wait_for_diagram,
+}
+
+with test_tabs
+
+const button = "Go back five seconds"
+
+fn clock(tab: BrowserTab) -> Text { tab.texts(css(".clock time")).join("") }
+fn uses_left(tab: BrowserTab) -> Text { tab.texts(button).join("") }
+fn countdown(tab: BrowserTab) -> List<Text> { tab.texts(css(".next :is(.order, .result)")) }
+
+fn wait_until(tab: BrowserTab, time: Str) { expect becomes_true(150s, () => clock(tab) == time) }
+
+test "Backspace at 12 seconds puts her back in the stream, and the day goes the same way again" {
+  set_time_limit(120s)
+  tab = start_day()
+  wait_until(tab, "9:00 am")
+  expect is_coordinator_at(tab, 34.8, 24.8) and uses_left(tab) == "3"
+
+  tab.press("backspace")
+  expect clock(tab) == "8:35 am" and countdown(tab) == ["1", "9 s"] and uses_left(tab) == "2"
+  wait(100ms)
+  expect is_coordinator_at(tab, 21.5, 15.9) and tab.has_text(css(".coach"), "Riding")
+
+  wait_until(tab, "9:00 am")
+  expect is_coordinator_at(tab, 34.8, 24.8)
+  expect tab.texts(css(".head-count dd")) == ["189", "131", "320"]
+}
+
+fn closing_figures(tab: BrowserTab) -> List<Text> {
+  wait_for_diagram(tab)
+  tab.texts(css(".score, .result, .distances"))
+}
+
+test "an undone flip and walk leave no trace, and Play again gives three uses" {
+  set_time_limit(300s)
+  tab = start_day()
+  wait(1s)
+  tab.press("space")
+  wait(1s)
+  send_to(tab, 42.0, 7.0)
+  wait(1s)
+  expect color_at(tab, 42.0, 7.0).b > 150 and not is_coordinator_at(tab, 12.0, 13.0)
+
+  tab.click(button)
+  expect clock(tab) == "8:00 am" and badge_text(tab) == "Beekeeper" and uses_left(tab) == "2"
+  wait(1s)
+  expect color_at(tab, 42.0, 7.0).b < 150 and is_coordinator_at(tab, 12.0, 13.0)
+  figures = closing_figures(tab)
+  expect tab.has_text(css(".distances"), "made 0 flips")
+
+  tab.press("backspace")
+  expect closing_figures(tab) == figures
+
+  tab.click("Play again")
+  expect uses_left(tab) == "3" and closing_figures(tab) == figures
+}
+
+test "she can go back three times at once, and not again until the day starts over" {
+  set_time_limit(120s)
+  tab = start_day()
+  wait_until(tab, "9:10 am")
+  wait(500ms)
+  for (time, left) in [("8:45 am", "2"), ("8:20 am", "1"), ("8:00 am", "0")] {
+    expect tab.is_enabled(button)
+    tab.click(button)
+    expect clock(tab) == time and uses_left(tab) == left
+  }
+
+  expect tab.is_disabled(button)
+  wait_until(tab, "8:20 am")
+  send_to(tab, 22.0, 8.0)
+  tab.press("backspace")
+  expect clock(tab) == "8:20 am" and uses_left(tab) == "0"
+
+  // A refused press doesn't take her dot away.
+  wait(100ms)
+  expect color_at(tab, 22.0, 8.0).b > 150
+
+  tab.click("Pause")
+  tab.click("Start over")
+  expect uses_left(tab) == "3" and tab.is_enabled(button)
+}
+
+test "a held Backspace is one use, a held arrow keeps working, and a pause ignores the key" {
+  set_time_limit(120s)
+  tab = start_day()
+  wait_until(tab, "9:00 am")
+  tab.key_down("left")
+  tab.key_down("backspace")
+  for _ in 0..10 {
+    wait(200ms)
+    tab.key_repeat("backspace")
+  }
+
+  tab.key_up("backspace")
+  expect clock(tab) == "8:45 am" and uses_left(tab) == "2"
+
+  // The stream alone would have had her at (28.8, 18.5) by now.
+  expect is_coordinator_at(tab, 25.2, 18.3)
+
+  tab.press("escape")
+  expect tab.texts(css("dialog dl"))
+    == ["Flip your badge Space Go back five seconds Backspace Pause or resume Esc"]
+  tab.press("backspace")
+  expect clock(tab) == "8:45 am" and tab.texts(css(".go-back")) == ["2"]
+}
+
+test "Backspace does nothing on the opening screen" {
+  tab = open_tab("/")
+  tab.press("backspace")
+  tab.click("Open the doors")
+  expect uses_left(tab) == "3"
+}
+
+test "each way of pressing the button is one use, and the keys work once it's disabled" {
+  set_time_limit(120s)
+  tab = start_day()
+  tab.key_down("right")
+  tab.tap(button)
+  expect uses_left(tab) == "2"
+
+  tab.focus(button)
+  tab.key_down("enter")
+  tab.key_repeat("enter")
+  tab.key_up("enter")
+  expect uses_left(tab) == "1"
+
+  tab.press("space")
+  expect uses_left(tab) == "1" and badge_text(tab) == "Magician"
+  tab.click(button)
+  wait(1s)
+  tab.key_up("right")
+  tab.press("space")
+  wait(1s)
+  expect badge_text(tab) == "Magician" and is_coordinator_at(tab, 13.7, 13.0)
+}
+
+test "a second finger goes back, and the first steers again once it moves" {
+  tab = start_day()
+  (x, y) = on_canvas(tab, 30.0, 13.0)
+  tab.finger_down(css("canvas"), x, y)
+  wait(1s)
+  tab.finger_down(button, 15.0, 15.0, finger: 2)
+  tab.finger_up(finger: 2)
+  wait(1s)
+  expect uses_left(tab) == "2" and is_coordinator_at(tab, 12.0, 13.0)
+  tab.finger_move(css("canvas"), x + 40.0, y)
+  wait(1s)
+  expect is_coordinator_at(tab, 13.5, 13.0)
+}
+
+fn start_on_phone(address: Str) -> BrowserTab {
+  tab = open_blank_tab()
+  tab.add_touch_screen()
+  tab.resize(390, 800)
+  tab.visit(address)
+  tab.set_frame_rate(4)
+  tab.tap("Open the doors")
+  tab
+}
+
+fn expect_desk_to_fit(tab: BrowserTab, width: Int) {
+  expect not tab.overflows_horizontally(css("html, .clock, .clock h1, .head-count"))
+  boxes = tab.bounding_boxes(css(".clock > *, .head-count dt"))
+  expect boxes.size == 7
+  for i, box in boxes {
+    expect 0.0 <= box.x <= F64(width) - box.width and not boxes[..i].any(it => it.overlaps(box))
+  }
+}
+
+test "a tap goes back late in a large booking" {
+  set_time_limit(480s)
+  tab = start_on_phone("/#booking=21")
+  for _ in 0..27 { wait(5s) }
+  wait_until(tab, "7:40 pm")
+  tab.tap(button)
+  expect clock(tab) == "7:15 pm" and countdown(tab) == ["10", "6 s"]
+  expect_desk_to_fit(tab, 390)
+}
+
+test "buttons that are sized for a finger fit beside the heading, in each layout" {
+  set_time_limit(120s)
+  tab = start_on_phone("/#booking=30")
+  for (width, height) in [(320, 568), (360, 740), (375, 667), (800, 360), (1280, 800)] {
+    tab.resize(width, height)
+    expect_desk_to_fit(tab, width)
+    expect tab.bounding_box(button).width >= 44.0
+  }
+}
