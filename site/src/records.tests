@@ -61,6 +61,32 @@ test "a score is saved when the last microphone is settled, even if the player l
     == ["Not played yet", "Not played yet", "Your best: 2 of 10 microphones, 27.0 s to spare"]
 }
 
+test "going back from the last microphone reopens the day, and the better finish is saved" {
+  set_time_limit(240s)
+  tab = start_day()
+  tab.set_frame_rate(4)
+
+  // She waits four meters from the last microphone, which is at (22, 24), and lets it go.
+  for _ in 0..16 {
+    send_to(tab, 22.0, 20.0)
+    wait(5s)
+  }
+
+  expect becomes_true(10s, () => tab.count(css(".next")) == 0)
+  first_finish = tab.stored(:local, storage_key)
+  reached = tab.count(css(".reached"))
+  expect first_finish is not none
+
+  tab.press("backspace")
+  expect tab.texts(css(".next .order")) == ["6"] and tab.stored(:local, storage_key) == first_finish
+  send_to(tab, 22.0, 24.0)
+  wait_for_diagram(tab)
+  score = tab.texts(css(".score"))[0]
+  expect score.starts_with("{reached + 1} of 6")
+  tab.reload()
+  expect tab.texts(css(".best")) == ["Your best: {score}"]
+}
+
 test "each booking keeps its own best score, and Friday's stays" {
   set_time_limit(900s)
   tab = open_tab("/")

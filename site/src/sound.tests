@@ -138,3 +138,23 @@ test "the countdown beeps with 3, 2 and 1 seconds left, for each talk" with Spea
     "beep at 27", "beep at 28", "beep at 29", "groan at 30",
   ]
 }
+
+test "going back makes no sound, though it undoes a flip and a miss" with Speaker = Listener {} {
+  set_time_limit(120s)
+  tab = start_day()
+  tab.set_frame_rate(4)
+  for _ in 0..3 { wait(5s) }
+  tab.press("space")
+  wait(1500ms)
+  heard = copy Speaker.heard
+  expect heard.last() == "groan" and badge_text(tab) == "Magician"
+
+  tab.press("backspace")
+  wait(1s)
+  expect tab.count(css(".missed")) == 0 and badge_text(tab) == "Beekeeper"
+  expect Speaker.heard == heard
+
+  // The seconds that are played again sound as any others do.
+  wait(4s)
+  expect Speaker.heard == heard + ["beep", "beep", "beep", "groan"]
+}

@@ -71,6 +71,20 @@ test "Friday's first notices come and go, whichever badge she shows" with test_t
   expect cards_shown(tab) == [crystal, clover, lounge]
 }
 
+test "going back from 12 seconds brings the Garden's notice back, and takes the Lounge's down"
+    with test_tabs {
+  set_time_limit(120s)
+  tab = start_day()
+  tab.set_frame_rate(4)
+  for _ in 0..3 { wait(4s) }
+  wait(250ms)
+  (crystal, clover) = ("crystal: violet wand, 1", "clover: honey cell, 1")
+  expect cards_shown(tab) == [crystal, clover, "lounge: violet wand, 2"]
+  tab.press("backspace")
+  wait(250ms)
+  expect cards_shown(tab) == [crystal, clover, "garden: honey cell, 2"]
+}
+
 // An arrow's head has more ink than its tail, so its ink is off center, toward where it points.
 fn arrow_at(tab: BrowserTab, venue: Venue) -> Vector {
   var total = Vector {}
