@@ -21,6 +21,7 @@ pub view Summary() {
   }
 
   <hgroup>
+    if game.occasion is :booking(_) { <p>{game.occasion.label()}</p> }
     <h1 tabindex="-1" autofocus>{@review.headline}</h1>
     <p class="score">{game.score.describe(game.talks.size)}</p>
   </hgroup>

@@ -172,7 +172,7 @@ fn expect_desk_to_fit(tab: BrowserTab, width: Int) {
   }
 }
 
-test "a tap goes back late in a large booking" {
+test "a tap goes back late in a large booking, whose closing screen names it" {
   set_time_limit(480s)
   tab = start_on_phone("/#booking=21")
   for _ in 0..27 { wait(5s) }
@@ -180,6 +180,8 @@ test "a tap goes back late in a large booking" {
   tab.tap(button)
   expect clock(tab) == "7:15 pm" and countdown(tab) == ["10", "6 s"]
   expect_desk_to_fit(tab, 390)
+  wait_for_diagram(tab)
+  expect tab.texts(css("hgroup > :first-child")) == ["Booking 21"]
 }
 
 test "buttons that are sized for a finger fit beside the heading, in each layout" {
