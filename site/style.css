@@ -124,7 +124,7 @@ canvas {
 .bookings label:has(:focus-visible) { z-index: 1; outline: 2px solid #f0483e; outline-offset: 1px }
 .bookings input { position: absolute; inset: 0; width: 100%; height: 100%; margin: 0; opacity: 0; cursor: pointer }
 
-.marks { display: flex; flex-wrap: wrap; justify-content: space-between; padding: 0; font-size: 0.7rem }
+.marks { display: flex; flex-wrap: wrap; justify-content: space-between; column-gap: 0.5rem; padding: 0; font-size: 0.7rem }
 .marks li { display: flex; align-items: center; gap: 0.15rem; margin: 0; color: var(--muted-foreground) }
 
 /* A score may take two lines, and the bookings mustn't move as one is chosen. */
@@ -279,6 +279,7 @@ canvas {
   .day-picker [role="tab"] { font-size: 0.75rem }
   .panel:has(.season) > h1 { order: 1 }
   .bookings label { height: 2.1rem }
+  .marks { display: grid; grid-template-columns: 1fr 1fr }
   .choices { box-shadow: 0 0.5rem 0 0.75rem var(--night) }
   .diagram { padding: 0.25rem }
   .diagram figcaption { font-size: 0.7rem }

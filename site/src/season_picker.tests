@@ -115,6 +115,20 @@ test "the four tabs, the bookings and the clock's heading fit in each layout" {
   }
 }
 
+test "in the key to the marks, each word is well clear of the next mark" {
+  set_time_limit(120s)
+  tab = open_season()
+  for (width, height) in [(800, 390), (1280, 800), (390, 800), (320, 568)] {
+    tab.resize(width, height)
+    entries = tab.bounding_boxes(css(".marks li"))
+    expect entries.size == 4 and not tab.overflows_horizontally(css(".marks, .marks li"))
+    for i in 1..4 {
+      (last, next) = (entries[i - 1], entries[i])
+      expect next.y > last.y or next.x - (last.x + last.width) > 7.5
+    }
+  }
+}
+
 test "each of the largest bookings has its ten rows in a window of 1280 by 800" {
   set_time_limit(240s)
   tab = open_season()
