@@ -249,6 +249,7 @@ canvas {
 .diagram canvas { border-radius: 0.5rem }
 .diagram figcaption { margin: 0; font-size: 0.85rem; text-align: center }
 .distances { margin: 0 0 0.3rem; color: var(--cream) }
+.distances b { white-space: nowrap }
 
 .legend { display: flex; flex-wrap: wrap; justify-content: center; gap: 0.2rem 1.2rem; margin: 0; padding: 0 }
 .legend li { display: flex; align-items: center; gap: 0.4rem; margin: 0 }

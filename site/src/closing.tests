@@ -163,6 +163,16 @@ test "in each layout, taps leave a new diagram alone, and a second later the but
   expect tab.count(css(".diagram")) == 0
 }
 
+test "on a phone, no figure under the diagram breaks across two lines" {
+  set_time_limit(240s)
+  tab = start_day()
+  wait_for_diagram(tab)
+  for width in 320..=430 by 10 {
+    tab.resize(width, 800)
+    expect tab.bounding_boxes(css(".distances b")).count(box => box.height < 20.0) == 3
+  }
+}
+
 // Taps a point of the window, whatever is there.
 fn tap_at(tab: BrowserTab, x: F64, y: F64) {
   tab.finger_down(css("main"), x, y)
