@@ -282,6 +282,8 @@ canvas {
   .bookings label { height: 2.1rem }
   .marks { display: grid; grid-template-columns: 1fr 1fr }
   .choices { box-shadow: 0 0.5rem 0 0.75rem var(--night) }
+  dialog { width: 34rem; padding-block: 0.75rem }
+  dialog :is(header, p, dl, footer) { margin-block: 0.25rem }
   .diagram { padding: 0.25rem }
   .diagram figcaption { font-size: 0.7rem }
 }

@@ -193,3 +193,16 @@ test "buttons that are sized for a finger fit beside the heading, in each layout
     expect tab.bounding_box(button).width >= 44.0
   }
 }
+
+test "on a phone's side, the pause dialog has room for its three keys and its buttons" {
+  set_time_limit(120s)
+  tab = start_on_phone("/#booking=30")
+  tab.press("escape")
+  for (width, height) in [(800, 390), (800, 360), (568, 320)] {
+    tab.resize(width, height)
+    box = tab.bounding_box(css("dialog"))
+    parts = tab.bounding_boxes(css("dialog :is(button, dl)"))
+    expect parts.size == 5 and 0.0 <= box.y <= F64(height) - box.height
+    expect parts.all(part => box.y <= part.y <= box.y + box.height - part.height)
+  }
+}
