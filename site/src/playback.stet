@@ -31,10 +31,15 @@ pub type Playback {
     if @day.crowd.tick < old @day.crowd.tick { @rewinds_left < old @rewinds_left }
   }
   claim every method except [go_back] { @rewinds_left == old @rewinds_left }
+  // What's kept is this day's own past, a tick at a time and in order.
+  claim every method except [run, play_tick, go_back] { identical(@recent, old @recent) }
   claim @recent.size == min(@day.crowd.tick, @rewinds_left * rewind_ticks) + 1
   claim every i, snapshot in @recent {
     snapshot.whole.crowd.tick == @day.crowd.tick - (@recent.size - 1 - i)
       and snapshot.whole.leads_to(@day)
+  }
+  claim every later in 0..@recent.size {
+    every earlier in 0..later { @recent[earlier].whole.leads_to(@recent[later].whole) }
   }
 
 pub spec fn is_of(day: Day, occasion: Occasion) -> Bool {
@@ -62,6 +67,8 @@ pub fn Playback.run(edit self, seconds: F64, next_move: fn(Day) -> Move) {
 }
 
 fn Playback.play_tick(edit self, move: Move) {
+  claim identical(@day.crowd, (old @day.crowd).advanced(@day.showing, move.heading))
+
   // What's kept for this tick is the day itself, and what's kept for the others stays as it was.
   claim identical(@kept_at(@day.crowd.tick), @day)
   claim every tick in @day.crowd.tick + 1 - @recent.size..@day.crowd.tick {
