@@ -2,7 +2,7 @@
 
 The beekeepers and the magicians have booked the same room, and you're the coordinator. Reach every microphone before its talk starts. You're too slow to do that on foot, so ride the crowds: people sweep along anyone who wears their badge, and step aside for a stranger. Colleagues who are standing still will hold you up with small talk.
 
-There are three days and a season of thirty bookings, with 320 to 480 guests, and none takes over two and a half minutes. A day ends with a diagram of its flows and your route, which you can look at leg by leg, or save as a picture. Your browser keeps your best score for each day and each booking.
+There are three days and a season of thirty bookings, with 320 to 480 guests, and none takes over two and a half minutes. A day ends with a diagram of its flows and your route, which you can look at leg by leg, or save as a picture. A booking's closing screen says which it was. Your browser keeps your best score for each day and each booking.
 
 | To | Keys | Mouse or finger |
 |-|-|-|
@@ -51,7 +51,25 @@ The proofs are about calls that return. That the game never panics is only teste
 
 - Proved: a day's walls are the hotel's and its own partitions, all day, and each has some thickness. Nobody stands in one, including the coordinator, and no point of anyone's step touches one. Between two ticks, the place given to the painter is on that person's step, to the millimeter, and in no wall. No stride of a guest's trail for the closing diagram touches a wall.
 - Checked at run time: a day with a partition on someone's opening spot panics, and doesn't start.
+- Going back isn't a walk. Everyone is put straight back, and nobody is drawn on the way.
 - Only tested: that there's a way round the walls to every venue, from each half-meter square of each day's floor and of the season's eight layouts, and that people, trails and walls are painted at the places given.
+
+**Going back invents nothing.**
+
+- Proved: what's kept for each tick is the day as that tick left it. Going back gives the very day that was kept for five seconds earlier, or for the start: the clock, everyone's place and speed, her badge, the outcomes, and the record for the closing diagram. What's kept for the ticks before that doesn't change.
+- Only tested: that the same moves from there give the same day. A day with three rewinds is compared with a new one that's played from just the moves that are left. So is what the page then shows, that her destination is forgotten, and that a held key keeps working.
+- Checked by the compiler: going back sends nothing to the speaker. That nothing sounds in the second after it is only tested.
+- Measured by hand, on booking 21: going back at 140 seconds takes under a twentieth of a second. Keeping the last fifteen seconds takes about 25 MB, and doesn't slow a frame.
+
+**Nobody goes back more than three times in a day.**
+
+- Proved: a day starts with three uses. Going back works just when one is left, and takes one. Nothing else changes their number or turns that day's clock back.
+- Only tested: that each press of the key or the button is one use, however long it's held, that the key does nothing outside play, and that "Start over" and "Play again" give three again.
+
+**A day in which the player never goes back plays and scores as it would without the button.**
+
+- Proved: at each tick the crowd moves on by the badge and her walking alone, whatever is kept and however many uses are left.
+- Only tested: the scores of whole days.
 
 **In an empty hotel, one press gets her to any place where she can stand, from any other.**
 
@@ -79,7 +97,7 @@ She walks straight if the line is open, and otherwise goes round the partitions 
 
 **A microphone counts only before its talk starts.**
 
-- Proved: a day has a microphone for each talk in its program. Each tick judges the first that's unsettled, and no other. It's "reached" just when she's within 1.1 meters before the starting tick, with the time that's left to spare, and "missed" from that tick on. A settled outcome never changes.
+- Proved: a day has a microphone for each talk in its program. Each tick judges the first that's unsettled, and no other. It's "reached" just when she's within 1.1 meters before the starting tick, with the time that's left to spare, and "missed" from that tick on. A settled outcome never changes, unless the player goes back to before it was settled.
 - Only tested: where the microphones stand, and the formula for a distance.
 
 **Each day and each booking keeps its best score, and more microphones beat more spare time.**
@@ -144,6 +162,7 @@ No test hears what the browser makes of a tone, or reads the words of the signs 
 - A booking that's finished with a miss counts as played. One that's left unfinished stays as it was.
 - Notices show in the demonstration too. On the smallest phones their letters shrink below 12 pixels, so that two cards can't touch.
 - On a phone or in a short window, the instructions move below the season, so that all thirty bookings are in view.
+- On the narrowest phones the head count has a row of its own, below the three buttons.
 - The game pauses when its window loses the focus.
 
 ## The code
@@ -167,5 +186,6 @@ The page uses Stet's look, icons, tabs, dialog and shortcuts. It leaves out thes
 
 - **toasts**, since a verdict belongs where the player is looking, and a toast would cover floor that she may need to press. A notice has to stand at its venue, behind her.
 - **data_table**, since the run sheet is a numbered list in a fixed order, with nothing to sort or filter.
-- **tooltips**, since the only buttons without words are the usual pause and mute, and the season's marks have a key.
+- **tooltips**, since one that's showing takes Escape, which has to pause the game. The only buttons without words are the usual pause, mute and back arrow, and the season's marks have a key.
+- **undo**, since it keeps a whole copy for each step, and has a redo. A day's journal only grows, so `playback` keeps the rest and cuts the journal back.
 - **list_keys**, since the bookings are radio buttons, which have their own arrow keys.
