@@ -45,30 +45,33 @@ To help you read the room, on the three days too:
 
 ## The rules that it keeps
 
-The proofs are about calls that return. That the game never panics is only tested. No proof covers what's painted, or what the page shows. What's proved of a day holds for a booking too.
+The game moves in ticks, thirty to a second. What's said here of a day holds for a booking too.
+
+All the proofs leave out the same three things, which are only tested: that keys, presses and the passing time are handed to the game as they should be, that the page shows and paints what the game has worked out, and that the game never stops with an error.
 
 **Nobody walks through a partition, whatever is pressed.**
 
-- Proved: a day's walls are the hotel's and its own partitions, all day, and each has some thickness. Nobody stands in one, including the coordinator, and no point of anyone's step touches one. Between two ticks, the place given to the painter is on that person's step, to the millimeter, and in no wall. No stride of a guest's trail for the closing diagram touches a wall.
-- Checked at run time: a day with a partition on someone's opening spot panics, and doesn't start.
+- Proved: the hotel's walls and the day's partitions stay put all day, and each has some thickness. Nobody, including the coordinator, stands in one or touches one during a step. The same goes for the places that are worked out for drawing people between two ticks, and for the guests' trails in the closing diagram.
+- Checked as a day starts: if a partition is on someone's opening spot, the day stops with an error.
 - Going back isn't a walk. Everyone is put straight back, and nobody is drawn on the way.
-- Only tested: that there's a way round the walls to every venue, from each half-meter square of each day's floor and of the season's eight layouts, and that people, trails and walls are painted at the places given.
+- Only tested: that there's a way round the walls to every venue, from each half-meter square of each day's floor and of the season's eight layouts.
 
 **Going back invents nothing.**
 
-- Proved: what's kept for each tick is the day as that tick left it. Going back gives the very day that was kept for five seconds earlier, or for the start: the clock, everyone's place and speed, her badge, the outcomes, and the record for the closing diagram. What's kept for the ticks before that doesn't change.
-- Only tested: that the same moves from there give the same day. A day with three rewinds is compared with a new one that's played from just the moves that are left. So is what the page then shows, that her destination is forgotten, and that a held key keeps working.
-- Checked by the compiler: going back sends nothing to the speaker. That nothing sounds in the second after it is only tested.
+- Proved: going back puts the day just as it was five seconds earlier, or at its start, even when it's done several times in a row. That covers the clock, everyone's place and speed, her badge, the microphones reached and missed, and the record for the closing diagram.
+- Only tested: that the same moves from there give the same day, that her destination is forgotten, and that a held key keeps working.
+- Checked by the compiler: going back makes no sound of its own. The seconds that are played again have their usual sounds, so a countdown may beep straight away.
+- Going back doesn't undo a score that has been saved.
 - Measured by hand, on booking 21: going back at 140 seconds takes under a twentieth of a second. Keeping the last fifteen seconds takes about 25 MB, and doesn't slow a frame.
 
 **Nobody goes back more than three times in a day.**
 
-- Proved: a day starts with three uses. Going back works just when one is left, and takes one. Nothing else changes their number or turns that day's clock back.
+- Proved: a day starts with three uses. Going back takes one, and is refused only when none is left. Nothing else changes their number or turns that day's clock back.
 - Only tested: that each press of the key or the button is one use, however long it's held, that the key does nothing outside play, and that "Start over" and "Play again" give three again.
 
 **A day in which the player never goes back plays and scores as it would without the button.**
 
-- Proved: at each tick the crowd moves on by the badge and her walking alone, whatever is kept and however many uses are left.
+- Proved: at each tick, the crowd moves the same way whatever has been kept for going back, and however many uses are left.
 - Only tested: the scores of whole days.
 
 **In an empty hotel, one press gets her to any place where she can stand, from any other.**
@@ -77,37 +80,39 @@ She walks straight if the line is open, and otherwise goes round the partitions 
 
 - Proved: her destination is inside the hotel and clear of every wall, and it's the very place that was pressed if she can stand there.
 - Only tested: that she gets there. On each day's floor, and in each of the season's layouts, she's timed against a string that's pulled tight round the walls, between every two of the spots that hug a wall's corner or the middle of its face, and between places drawn at random. The same goes for lines that only just clear two of the corners.
-- Only tested: that the destination is the nearest such place, that an open line is walked straight, that she keeps to one of two equal ways, and that she comes back from a stream. So is turning a press on the screen into a place: page tests press and drag, also on an upright phone, and look for her and her dot.
+- Only tested: that the destination is the nearest such place, that an open line is walked straight, that she keeps to one of two equal ways, and that she comes back from a stream. Page tests also press and drag, on an upright phone too, and look for her and her dot.
 - Measured by hand: that a drag stays smooth. Finding the way takes about a quarter of a millisecond for each move of a finger.
 
 **The numbers inside and outside the ballroom add up to the guest list.**
 
-- Proved: the guests are just the 80 seats of each opening session, all day, and the two numbers add up to them. The number inside is the number who are standing between the ballroom's two ends. The coordinator is staff, and isn't counted.
+- Proved: each convention is split into tracks, and a track's opening session puts 80 guests on the list. Nobody joins or leaves it all day, and the two numbers add up to it. The number inside is the number who are between the ballroom's two ends. The coordinator is staff, and isn't counted.
 - Only tested: that those ends are where the walls with the doorways stand, and that each track has one opening session.
 
 **Each guest heads for a session on their own convention's schedule.**
 
-- Proved: the session that a guest has chosen is always of their own convention and track, and depends only on the program, their ticket and the time. They choose it at most 15 seconds before it starts, and with 7 seconds to go they've given up any that's earlier in the program.
+- Proved: the session that a guest is bound for is always of their own convention and track, and nothing that she does changes it. They switch to a session at most 15 seconds before it starts, and with 7 seconds to go they're no longer bound for an earlier one.
 - Only tested: that each program is in order of time, and that they walk there. Every guest gets to each of their sessions at most ten seconds late, on all three days, while she drifts, plays to win, blocks a doorway as a stranger, keeps flipping in one, or keeps stepping in front of one guest. The same goes for four corners on Friday, and for every booking while she drifts, plays to win or blocks one doorway. On trips that are drawn at random from the days and the bookings, a guest arrives within 17 seconds of being called, even if she's put back in their way at every tick.
 
 **Guests react only to the badge that's showing.**
 
-- Proved: a flip by itself changes nothing in the crowd, and the crowd's next state depends only on its present one, the way she's walking and the badge that's showing at that tick. A guest reads that badge just when they're within two meters and have a line of sight to her. They take her for a colleague if it's their own convention's, and otherwise for a stranger. It makes no difference to the steering of any other guest in that tick, and there's no current unless a colleague can read it.
-- Only tested: that this state holds no memory of a badge, that open floor gives a line of sight, and that nothing but her own walking and the current moves her. So are the reactions: a stream carries a colleague, parts round a stranger, and changes from one to the other at a flip.
+- Proved: a flip by itself changes nothing in the crowd. What the crowd does next depends only on how it is now, the way she's walking and the badge that's showing.
+- Proved: every guest who's within two meters and can see her reads the badge. They take her for a colleague if it's their own convention's, and otherwise for a stranger. In that tick, the badge doesn't sway a guest who can't read it. There's no current unless a colleague can read it.
+- Only tested: that guests don't remember an earlier badge, that they can see her across open floor, and that nothing but her own walking and the current moves her.
+- Only tested: the reactions themselves. A stream carries a colleague, parts round a stranger, and changes from one to the other at a flip.
 
 **A microphone counts only before its talk starts.**
 
-- Proved: a day has a microphone for each talk in its program. Each tick judges the first that's unsettled, and no other. It's "reached" just when she's within 1.1 meters before the starting tick, with the time that's left to spare, and "missed" from that tick on. A settled outcome never changes, unless the player goes back to before it was settled.
+- Proved: a day has a microphone for each talk in its program. They're settled one at a time, in order. The next is "reached" as soon as she's within 1.1 meters before its talk starts, and the time that's left is her time to spare. It's "missed" if the talk starts first. Neither changes afterwards, unless the player goes back to before it.
 - Only tested: where the microphones stand, and the formula for a distance.
 
 **Each day and each booking keeps its best score, and more microphones beat more spare time.**
 
-- Proved: a score counts the microphones reached, and adds up their spare times, each to the nearest tenth of a second. A win takes them all, and an ovation takes par too. Entering a score leaves that record as the better of the two. A booking's mark goes by its own best score, its own par and its own number of talks. The season begins on the first booking that isn't won, or on 1 if all are.
-- Only tested: that a finished day does get entered, that the closing screen holds it to its own par, and that the browser keeps it, beside any scores from before the season. So are counting a booking's talks, and the season's total.
+- Proved: a score counts the microphones reached, and adds up their spare times, each to the nearest tenth of a second. A win takes them all, and an ovation takes par too. A new score replaces the best one only if it's better, and then always does. A booking's mark goes by its own best score, its own par and its own number of talks. The season begins on the first booking that isn't won, or on 1 if all are.
+- Only tested: that a finished day's score does get saved, that the closing screen holds it to its own par, and that the browser keeps it, beside any scores from before the season. So are counting a booking's talks, and the season's total.
 
 **A score counts only for the day or booking on which it was played.**
 
-- Proved: what's being played always has the program and the partitions of the day or booking that it's named for. Entering its score changes that record, and no other. Only a finished day's score is entered, and the demonstration enters none.
+- Proved: what's being played always has the program and the partitions of the day or booking that it's named for. Its score can change that one's best, and no other's. A score is saved only once the last microphone is settled, and the demonstration on the opening screen saves none.
 - Only tested: that the one that's chosen, by a button or by the address, is the one that's played and whose record is shown.
 
 **Every booking can be won with an ovation, and the trick wins none.**
