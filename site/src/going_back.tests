@@ -30,6 +30,49 @@ test "Backspace at 12 seconds puts her back in the stream, and the day goes the 
   expect tab.texts(css(".head-count dd")) == ["189", "131", "320"]
 }
 
+fn rows(tab: BrowserTab) -> List<Text> { tab.texts(css(".result"))[..2] }
+
+test "going back stops at a missed microphone, however often, and later takes five seconds again" {
+  set_time_limit(120s)
+  tab = start_day()
+  wait_until(tab, "9:25 am")
+  for left in ["2", "1"] {
+    tab.press("backspace")
+    expect clock(tab) == "9:20 am" and rows(tab) == ["Missed", "14 s"] and uses_left(tab) == left
+  }
+
+  wait_until(tab, "9:55 am")
+  wait(500ms)
+  tab.press("backspace")
+  expect clock(tab) == "9:30 am" and rows(tab) == ["Missed", "12 s"] and uses_left(tab) == "0"
+}
+
+test "going back from the last microphone keeps it, so the saved score is the closing screen's" {
+  set_time_limit(240s)
+  tab = start_day()
+  tab.set_frame_rate(4)
+  wait_until(tab, "9:00 am")
+
+  // She waits four meters in front of the last microphone, which is at (22, 24).
+  while tab.count(css(".missed, .reached")) < 5 {
+    send_to(tab, 22.0, 20.0)
+    wait(1s)
+  }
+
+  send_to(tab, 22.0, 24.0)
+  expect becomes_true(14s, () => tab.count(css(".reached")) == 1)
+  spare = tab.texts(css(".reached .result"))
+  tab.press("backspace")
+  expect tab.texts(css(".reached .result")) == spare and uses_left(tab) == "2"
+
+  send_to(tab, 22.0, 10.0)
+  wait_for_diagram(tab)
+  score = "1 of 6 microphones, {spare[0][1..]} to spare"
+  expect tab.texts(css(".score")) == [score] and tab.texts(css(".reached .result")) == spare
+  tab.click("Choose a day")
+  expect tab.texts(css(".best")) == ["Your best: {score}"]
+}
+
 fn closing_figures(tab: BrowserTab) -> List<Text> {
   wait_for_diagram(tab)
   tab.texts(css(".score, .result, .distances"))

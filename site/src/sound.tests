@@ -1,6 +1,6 @@
 import browser
-import test_tabs { BrowserTab, css, open_tab, wait }
-import ./helpers { badge_text, reach_first_microphone, start_day }
+import test_tabs { BrowserTab, becomes_true, css, open_tab, wait }
+import ./helpers { badge_text, reach_first_microphone, start_day, wait_for_diagram }
 import ./speaker { Speaker }
 
 with test_tabs
@@ -157,4 +157,23 @@ test "going back makes no sound, though it undoes a flip and a miss" with Speake
   // The seconds that are played again sound as any others do.
   wait(4s)
   expect Speaker.heard == heard + ["beep", "beep", "beep", "groan"]
+}
+
+test "going back stops at a reached microphone, whose verdict stands and doesn't sound again"
+    with Speaker = Listener {} {
+  set_time_limit(240s)
+  tab = start_day()
+  tab.set_frame_rate(4)
+
+  // A stream brings her to the fifth microphone just before 66 seconds, and this is 68.
+  expect becomes_true(70s, () => tab.texts(css(".clock time")) == ["1:40 pm"])
+  heard = copy Speaker.heard
+  expect heard.last() == "fanfare"
+  tab.press("backspace")
+  expect tab.texts(css(".clock time")) == ["1:25 pm"]
+  expect tab.texts(css(".result"))[4..] == ["+6.1 s", "21 s"]
+
+  wait_for_diagram(tab)
+  expect Speaker.heard == heard + ["beep", "beep", "beep", "groan"]
+  expect tab.texts(css(".score")) == ["1 of 6 microphones, 6.1 s to spare"]
 }
