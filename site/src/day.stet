@@ -41,11 +41,12 @@ pub type Day {
   claim @journal.walls == @crowd.floor.walls and @journal.is_up_to(@crowd.tick)
   claim identical(@journal.route[@crowd.tick].place, Vector.of(@crowd.floor.coordinator))
   claim every method { @talks == old @talks }
-  // What's settled stays settled, and nobody jumps, unless the day goes back.
-  claim every method except [return_to] {
+  // What's settled stays settled.
+  claim every method {
     @outcomes.size >= old @outcomes.size and @outcomes[..old @outcomes.size] == old @outcomes
   }
-  claim every method except [advance, return_to] { @outcomes == old @outcomes }
+  claim every method except [advance] { @outcomes == old @outcomes }
+  // Nobody jumps, unless the day goes back.
   claim every method except [return_to] { is_fair_move(old @crowd.floor, @crowd.floor) }
 
 pub fn Day.new(plan: Plan) -> Day {

@@ -25,6 +25,14 @@ pub type Playback {
   // What's being played is that occasion's own program, among its own partitions.
   claim is_of(@day, @occasion)
   claim every method { @occasion == old @occasion }
+  // A verdict never changes. So once the day is over, and its score is saved, none is added either.
+  claim every method {
+    @day.outcomes.size >= old @day.outcomes.size
+      and @day.outcomes[..old @day.outcomes.size] == old @day.outcomes
+  }
+  claim every method {
+    if (old @day).is_over() { @day.outcomes == old @day.outcomes }
+  }
   // Nobody goes back more than three times: the clock can't go back without using one up.
   claim 0 <= @rewinds_left <= 3
   claim every method {
