@@ -21,7 +21,9 @@ It's a web page written in Stet, and Stet's pages are experimental. It has only 
 
 ## Going back
 
-Three times in a day or a booking, you can go back five seconds. The clock, the coordinator, her badge, the guests and the run sheet are put back as they were then, or at the start if the day is younger than that. Play goes straight on, with no sound and no penalty, and the closing diagram leaves out whatever was undone.
+Three times in a day or a booking, you can go back five seconds. The clock, the coordinator, her badge, the guests and the run sheet are put back as they were then. Play goes straight on, with no sound and no penalty, and the closing diagram leaves out whatever was undone.
+
+Going back stops at the start of the day, or at the moment when the latest microphone was reached or missed, if that's less than five seconds ago. The verdict stands, and doesn't sound again.
 
 The place that you last pressed is forgotten, and a walking key that's held keeps working. The button shows how many uses are left. "Start over" and "Play again" give three again.
 
@@ -58,10 +60,10 @@ All the proofs leave out the same three things, which are only tested: that keys
 
 **Going back invents nothing.**
 
-- Proved: going back puts the day just as it was five seconds earlier, or at its start, even when it's done several times in a row. That covers the clock, everyone's place and speed, her badge, the microphones reached and missed, and the record for the closing diagram.
+- Proved: going back puts the day just as it was five seconds earlier, or at its start or its latest verdict if that's more recent, even when it's done several times in a row. That covers the clock, everyone's place and speed, her badge, and the record for the closing diagram.
 - Only tested: that the same moves from there give the same day, that her destination is forgotten, and that a held key keeps working.
 - Checked by the compiler: going back makes no sound of its own. The seconds that are played again have their usual sounds, so a countdown may beep straight away.
-- Going back doesn't undo a score that has been saved.
+- Only tested: that the verdict at which it stops doesn't sound again.
 - Measured by hand, on booking 21: going back at 140 seconds takes under a twentieth of a second. Keeping the last fifteen seconds takes about 25 MB, and doesn't slow a frame.
 
 **Nobody goes back more than three times in a day.**
@@ -102,8 +104,13 @@ She walks straight if the line is open, and otherwise goes round the partitions 
 
 **A microphone counts only before its talk starts.**
 
-- Proved: a day has a microphone for each talk in its program. They're settled one at a time, in order. The next is "reached" as soon as she's within 1.1 meters before its talk starts, and the time that's left is her time to spare. It's "missed" if the talk starts first. Neither changes afterwards, unless the player goes back to before it.
+- Proved: a day has a microphone for each talk in its program. They're settled one at a time, in order. The next is "reached" as soon as she's within 1.1 meters before its talk starts, and the time that's left is her time to spare. It's "missed" if the talk starts first.
 - Only tested: where the microphones stand, and the formula for a distance.
+
+**A verdict never changes, so the score that's saved is the one on the closing screen.**
+
+- Proved: once a microphone is settled, nothing that's done in that day changes its verdict or its time to spare, including going back. After the last one, no verdict is added either.
+- Only tested: that the closing screen and "Your best" show the score of those verdicts.
 
 **Each day and each booking keeps its best score, and more microphones beat more spare time.**
 
@@ -159,8 +166,8 @@ No test hears what the browser makes of a tone, or reads the words of the signs 
 - A missed microphone doesn't end the day.
 - A stranger can slow guests who are between sessions, but can't shut them in. In a doorway or a corner they squeeze past. She may hold one up for some seconds, but once they're running late they keep their pace, and only sidestep.
 - A badge can't be read through a wall or a partition.
-- A score is saved as soon as the last microphone is settled. Play runs on for two seconds after that, and the player can still go back. The saved score then stays, unless the second finish beats it.
-- Going back always takes a use, even at the very start of a day. A finger or a mouse button that's still down on the floor steers again as soon as it moves.
+- A score is saved as soon as the last microphone is settled. Play runs on for two seconds after that, and going back begins those two seconds again.
+- Going back always takes a use, even at the very start of a day or the very moment of a verdict. A finger or a mouse button that's still down on the floor steers again as soon as it moves.
 - The buttons that leave the closing diagram wait a second, so that a last tap can't dismiss it.
 - A day's program is the same each time, so it can be learned and scores can be compared.
 - Choosing replaces the address, so Back doesn't step through every choice. Only `#booking=1` to `#booking=30`, spelled just so, name a booking.

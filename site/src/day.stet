@@ -132,28 +132,21 @@ pub fn Day.advance(edit self, heading: Vector) {
   if judge(talk.start_tick(), @crowd.tick, is_there) is some(outcome) { @outcomes.push(outcome) }
 }
 
-// Enough of a day to return to it. The outcomes and the journal only grow, so they can be cut back,
-// and only the proofs keep the whole.
-pub type Snapshot {
-  crowd: Crowd,
-  showing: Convention,
-  settled: Int,
-  pub readonly whole: ProofOnly<Day>,
-}
-  claim identical(@crowd, @whole.crowd)
-  claim @showing == @whole.showing and @settled == @whole.outcomes.size
+// Enough of a day to return to it, until another microphone is settled. The journal only grows, so
+// it can be cut back, and only the proofs keep the whole.
+pub type Snapshot { crowd: Crowd, showing: Convention, pub readonly whole: ProofOnly<Day> }
+  claim identical(@crowd, @whole.crowd) and @showing == @whole.showing
 
 pub fn Day.snapshot(self) -> Snapshot {
   claim identical(result.whole, self)
 
-  Snapshot { crowd: @crowd, showing: @showing, settled: @outcomes.size, whole: proof_only(self) }
+  Snapshot { crowd: @crowd, showing: @showing, whole: proof_only(self) }
 }
 
-// The later day has the same program, and has only added to what this one had settled and noted.
+// The later day has the same program and the same verdicts, and has only added to the journal.
 pub spec fn Day.leads_to(self, later: Day) -> Bool {
   @crowd.program == later.crowd.program
-    and @outcomes.size <= later.outcomes.size
-    and @outcomes == later.outcomes[..@outcomes.size]
+    and @outcomes == later.outcomes
     and @journal.leads_to(later.journal)
 }
 
@@ -163,7 +156,6 @@ pub fn Day.return_to(edit self, earlier: Snapshot) {
 
   @crowd = earlier.crowd
   @showing = earlier.showing
-  @outcomes.truncate(earlier.settled)
   @journal.cut_back_to(@crowd.tick)
 }
 

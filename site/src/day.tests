@@ -87,18 +87,20 @@ test "the crowd is the same however many flips led to the badge that's showing" 
   expect steady.crowd == fidgety.crowd
 }
 
-// She reaches the first microphone at about tick 64 and misses the second at 90. The guests' places
-// are noted at every eighth tick.
+// She reaches the first microphone at about tick 64 and misses the second at 90, so each pair of
+// ticks has no verdict between them. The guests' places are noted at every eighth tick.
 test "a day returns to just what it was, and the same moves give the same day again" {
-  tick = each(0, 1, 7, 8, 9, 70, 89, 90)
+  (tick, turn) = each((0, 60), (1, 60), (7, 60), (8, 60), (9, 60), (70, 89), (89, 89), (90, 190))
   var day = day_with([talk(3, :crystal), talk(3, :opal)])
   run(edit day, tick, north)
   (earlier, snapshot) = (copy day, day.snapshot())
-  day.flip_badge()
-  run(edit day, 100, north)
-  later = copy day
+  var later = copy day
+  later.flip_badge()
+  run(edit later, 100, north)
   expect later.outcomes is [:reached(_), :missed]
 
+  day.flip_badge()
+  run(edit day, turn - tick, north)
   day.return_to(snapshot)
   expect day == earlier
   day.flip_badge()

@@ -12,7 +12,8 @@ const rewinds_per_day = 3
 const rewind_ticks = 5 * ticks_per_second
 
 // `blend` is how much of a tick has passed since the last one. `recent` has the day as each of its
-// latest ticks left it, as far back as the rewinds that are left could go.
+// latest ticks left it, as far back as the rewinds that are left could go. They stop at `earliest`,
+// the tick at which the latest microphone was settled, or else the playback's first.
 pub type Playback {
   pub readonly occasion: Occasion,
   pub readonly day: Day,
@@ -20,6 +21,7 @@ pub type Playback {
   blend: F64 = 0.0,
   pub readonly rewinds_left: Int,
   recent: List<Snapshot>,
+  earliest: ProofOnly<Int>,
 }
   claim is_fair_move(@before, @day.crowd.floor)
   // What's being played is that occasion's own program, among its own partitions.
@@ -41,7 +43,9 @@ pub type Playback {
   claim every method except [go_back] { @rewinds_left == old @rewinds_left }
   // What's kept is this day's own past, a tick at a time and in order.
   claim every method except [run, play_tick, go_back] { identical(@recent, old @recent) }
-  claim @recent.size == min(@day.crowd.tick, @rewinds_left * rewind_ticks) + 1
+  claim every method except [run, play_tick] { @earliest == old @earliest }
+  claim 0 <= @earliest <= @day.crowd.tick
+  claim @recent.size == min(@day.crowd.tick - @earliest, @rewinds_left * rewind_ticks) + 1
   claim every i, snapshot in @recent {
     snapshot.whole.crowd.tick == @day.crowd.tick - (@recent.size - 1 - i)
       and snapshot.whole.leads_to(@day)
@@ -59,10 +63,18 @@ pub fn Playback.new(occasion: Occasion, take day: Day) -> Playback {
   proved require is_of(day, occasion)
   claim if day.crowd.tick == 0 { result.rewinds_left == 3 }
   claim identical(result.day, day) and identical(result.recent[0].whole, day)
+  claim result.earliest == day.crowd.tick
 
   // The demonstration joins a day partway, so it has no past to go back to.
   rewinds_left = if day.crowd.tick == 0 { rewinds_per_day } else { 0 }
-  Playback { occasion, before: day.crowd.floor, rewinds_left, recent: [day.snapshot()], day }
+  Playback {
+    occasion,
+    before: day.crowd.floor,
+    rewinds_left,
+    recent: [day.snapshot()],
+    earliest: proof_only(day.crowd.tick),
+    day,
+  }
 }
 
 // The player only chooses each move, so can't put the day more than a tick ahead of `before`.
@@ -76,6 +88,8 @@ pub fn Playback.run(edit self, seconds: F64, next_move: fn(Day) -> Move) {
 
 fn Playback.play_tick(edit self, move: Move) {
   claim identical(@day.crowd, (old @day.crowd).advanced(@day.showing, move.heading))
+  claim @earliest
+    == if @day.outcomes == old @day.outcomes { old @earliest } else { @day.crowd.tick }
 
   // What's kept for this tick is the day itself, and what's kept for the others stays as it was.
   claim identical(@kept_at(@day.crowd.tick), @day)
@@ -83,8 +97,14 @@ fn Playback.play_tick(edit self, move: Move) {
     identical(@kept_at(tick), (old self).kept_at(tick))
   }
 
+  settled_before = @day.outcomes.size
   @before = @day.crowd.floor
   move.make(edit @day)
+  if @day.outcomes.size > settled_before {
+    @recent.clear()
+    @earliest = proof_only(@day.crowd.tick)
+  }
+
   @recent.push(@day.snapshot())
   if @recent.size > @rewinds_left * rewind_ticks + 1 { _ = @recent.remove(0) }
 }
@@ -95,7 +115,7 @@ pub fn Playback.go_back(edit self) -> Bool {
   claim if not result { identical(self, old self) }
   claim if result {
     @rewinds_left == old @rewinds_left - 1
-      and @day.crowd.tick == max(old @day.crowd.tick - 5 * ticks_per_second, 0)
+      and @day.crowd.tick == max(old @day.crowd.tick - 5 * ticks_per_second, @earliest)
       and identical(@day, (old self).kept_at(@day.crowd.tick))
       and identical(@recent[..], (old @recent)[..@recent.size])
   }

@@ -77,20 +77,29 @@ test "a young day goes back to its start, even if she flipped before the first t
 
 test "three rewinds in a row undo fifteen seconds, and there's no fourth" {
   set_time_limit(120s)
-  var playback = friday_after(500)
-  for tick in [350, 200, 50] {
+  var playback = friday_after(470)
+  for tick in [320, 170, 20] {
     expect playback.go_back() and playback.day.crowd.tick == tick
   }
 
-  expect playback.day == friday_after(50).day
+  expect playback.day == friday_after(20).day
   run_ticks(edit playback, 160, stand_still)
-  expect not playback.go_back() and playback.day.crowd.tick == 210
+  expect not playback.go_back() and playback.day.crowd.tick == 180
+}
+
+// Untouched, Friday's first microphone is missed at tick 480.
+test "going back stops at the very tick of a verdict, and takes a use even there" {
+  set_time_limit(120s)
+  (from, to) = each((479, 329), (480, 480), (481, 480), (630, 480), (631, 481))
+  var playback = friday_after(from)
+  expect playback.go_back() and playback.rewinds_left == 2
+  expect playback.day == friday_after(to).day
 }
 
 // The model keeps only the moves that haven't been undone, and plays them on a new day.
 test "a day with rewinds is the day of the moves that are left" {
   set_time_limit(240s)
-  spells = each([470, 10, 160, 20], [151, 149, 300, 5])
+  spells = each([470, 10, 160, 20], [151, 149, 300, 5], [650, 0, 310, 5])
   var playback = Playback(:booking(1), Day(booking(1).plan())), moves = List<Move>()
   for i, ticks in spells {
     for _ in 0..ticks {
@@ -101,8 +110,9 @@ test "a day with rewinds is the day of the moves that are left" {
       moves.push(move)
     }
 
+    verdict_tick = playback.day.latest()?.tick else 0
     expect playback.go_back() == (i < 3)
-    if i < 3 { moves.truncate(max(moves.size - 150, 0)) }
+    if i < 3 { moves.truncate(max(moves.size - 150, verdict_tick)) }
     var model = Day(booking(1).plan())
     for move in moves { move.make(edit model) }
     expect playback.day == model

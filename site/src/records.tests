@@ -61,7 +61,7 @@ test "a score is saved when the last microphone is settled, even if the player l
     == ["Not played yet", "Not played yet", "Your best: 2 of 10 microphones, 27.0 s to spare"]
 }
 
-test "going back from the last microphone reopens the day, and the better finish is saved" {
+test "going back from the last microphone doesn't reopen the day, or change the saved score" {
   set_time_limit(240s)
   tab = start_day()
   tab.set_frame_rate(4)
@@ -78,11 +78,11 @@ test "going back from the last microphone reopens the day, and the better finish
   expect first_finish is not none
 
   tab.press("backspace")
-  expect tab.texts(css(".next .order")) == ["6"] and tab.stored(:local, storage_key) == first_finish
+  expect tab.count(css(".next")) == 0 and tab.stored(:local, storage_key) == first_finish
   send_to(tab, 22.0, 24.0)
   wait_for_diagram(tab)
   score = tab.texts(css(".score"))[0]
-  expect score.starts_with("{reached + 1} of 6")
+  expect score.starts_with("{reached} of 6") and tab.stored(:local, storage_key) == first_finish
   tab.reload()
   expect tab.texts(css(".best")) == ["Your best: {score}"]
 }

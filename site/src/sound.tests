@@ -139,24 +139,29 @@ test "the countdown beeps with 3, 2 and 1 seconds left, for each talk" with Spea
   ]
 }
 
-test "going back makes no sound, though it undoes a flip and a miss" with Speaker = Listener {} {
+test "going back makes no sound, though it undoes a flip and returns to a miss"
+    with Speaker = Listener {} {
   set_time_limit(120s)
   tab = start_day()
   tab.set_frame_rate(4)
   for _ in 0..3 { wait(5s) }
-  tab.press("space")
   wait(1500ms)
+  tab.press("space")
+  wait(500ms)
   heard = copy Speaker.heard
-  expect heard.last() == "groan" and badge_text(tab) == "Magician"
+  expect heard[heard.size - 2..] == ["groan", "sparkle"] and badge_text(tab) == "Magician"
 
   tab.press("backspace")
   wait(1s)
-  expect tab.count(css(".missed")) == 0 and badge_text(tab) == "Beekeeper"
+  expect tab.count(css(".missed")) == 1 and badge_text(tab) == "Beekeeper"
   expect Speaker.heard == heard
 
   // The seconds that are played again sound as any others do.
-  wait(4s)
-  expect Speaker.heard == heard + ["beep", "beep", "beep", "groan"]
+  for _ in 0..3 { wait(3500ms) }
+  expect Speaker.heard == heard + ["beep"]
+  tab.press("backspace")
+  wait(5s)
+  expect Speaker.heard == heard + ["beep", "beep"]
 }
 
 test "going back stops at a reached microphone, whose verdict stands and doesn't sound again"
