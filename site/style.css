@@ -79,6 +79,13 @@ canvas {
 .instructions li { display: grid; grid-template-columns: 1.75rem 1fr; margin: 0 }
 .instructions svg { margin-top: 0.15rem; color: #c79a5b; font-size: 1.1rem }
 
+/* A laptop's window has room for the best score only if the rest closes up. */
+@media (orientation: landscape) and (max-height: 54rem) {
+  .is-briefing .panel { gap: 0.6rem }
+  .is-briefing h1 { font-size: 2rem }
+  .instructions { gap: 0.4rem }
+}
+
 .day-picker {
   display: grid;
   gap: 0.75rem;

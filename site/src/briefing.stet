@@ -44,6 +44,10 @@ view Instructions() {
         " or by tapping it, and the same people step aside."
       </span>
     </li>
+    <li>
+      <Icon name={icons.undo_2}/>
+      <span><b>"Go back"</b> " five seconds, but not past a reached or missed microphone."</span>
+    </li>
   </ul>
 }
 

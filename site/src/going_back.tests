@@ -152,6 +152,17 @@ test "a held Backspace is one use, a held arrow keeps working, and a pause ignor
   expect clock(tab) == "8:45 am" and tab.texts(css(".go-back")) == ["2"]
 }
 
+test "the instructions give going back and its limit, and leave the best score in view" {
+  set_time_limit(120s)
+  (address, width, height) = each(("/#booking=1", 1280, 800), ("/", 1366, 625), ("/", 390, 800))
+  tab = open_tab(address)
+  tab.resize(width, height)
+  expect tab.texts(css(".instructions li")).last()
+    == "Go back five seconds, but not past a reached or missed microphone."
+  best = tab.bounding_box(css(".best"))
+  expect best.y + best.height <= tab.bounding_box("Open the doors").y
+}
+
 test "Backspace does nothing on the opening screen" {
   tab = open_tab("/")
   tab.press("backspace")
