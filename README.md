@@ -14,10 +14,10 @@ There are three days and a season of thirty bookings, with 320 to 480 guests, an
 
 It's a web page written in Stet, and Stet's pages are experimental. It has only been tried in Chromium.
 
-    stet run --watch    # serves the page, and needs Node 22.15 or later
-    stet test           # needs Chromium, and takes about a quarter of an hour
+    stet run --watch       # serves the page, and needs Node 22.15 or later
+    stet test --scripts    # needs Chromium, and takes about a quarter of an hour
     stet prove
-    stet release        # writes the site to site/dist
+    stet release           # writes the site to site/dist
 
 ## Going back
 
@@ -142,6 +142,13 @@ She walks straight if the line is open, and otherwise goes round the partitions 
 **The numbers on a canvas agree with the run sheet.**
 
 - Only tested, by reading digits from pixels: the seconds in the ring, at three moments on Friday, the number on every marker in Saturday's and Sunday's saved pictures, and four of Saturday's on the screen. The reader knows the digits of DejaVu Sans and Liberation Sans, and may misread another system font.
+
+**After the browser resets its graphics, the whole picture comes back by itself.**
+
+It's painted again by the first frame after the browser gives the canvas back.
+
+- Only tested, by the scripts in test/: they restart Chromium's GPU process in the demonstration, in play, in a pause and on the closing screen. Then they give the page a second's frames, and compare every pixel with a run that had no reset. On each of those screens they also imitate the reset of one canvas at a time, including those that hold the floor and the guests.
+- No real graphics card was tried. The scripts' GPU runs in software, so their second is on the page's clock. That GPU was timed by hand: it takes a second and a half over its first frame, and up to four seconds over a whole day's diagram, which is about as long as it takes with no reset.
 
 **A muted game makes no sound.**
 

@@ -76,6 +76,7 @@ pub view Diagram() {
 }
 
 fn keep_painted(canvas: HTMLCanvasElement, leg: Int?) {
+  canvas.on_contextrestored(_ => diagram.paint(Brush(canvas), game.scene.day, leg))
   loop {
     _ = sharpen(canvas)
     diagram.paint(Brush(canvas), game.scene.day, leg)

@@ -11,7 +11,7 @@ fn keep_painting(canvas: HTMLCanvasElement) {
   _ = sharpen(canvas)
   var painter = Painter(canvas, game.walls)
   loop {
-    if sharpen(canvas) { painter = Painter(canvas, game.walls) }
+    if sharpen(canvas) or not painter.is_whole() { painter = Painter(canvas, game.walls) }
     controls.set_turned(canvas.height > canvas.width)
     painter.paint(game.scene, controls.destination)
     _ = await Window.next_frame()

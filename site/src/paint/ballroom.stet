@@ -8,7 +8,7 @@ import ../schedule { Session }
 import ../steering { guest_pace }
 import ../vector { Vector }
 import ../walls { Wall }
-import ./brush { Brush, blank_canvas, color_of, serif }
+import ./brush { Brush, blank_canvas, color_of, is_wiped, serif }
 import ./cards { Card }
 import ./cues
 import ./figures { Stamps }
@@ -25,6 +25,9 @@ pub fn Painter.new(canvas: HTMLCanvasElement, walls: [Wall]) -> Painter {
   cards = Venue.all.map(venue => Card.at(venue, brush.is_turned, css_scale))
   Painter { brush, backdrop, stamps: Stamps(brush.scale), cards }
 }
+
+// Whether it still has the pictures that it copies into each frame.
+pub fn Painter.is_whole(self) -> Bool { not is_wiped(@backdrop) and @stamps.are_whole() }
 
 pub fn Painter.paint(self, scene: Playback, destination: Vector?) {
   @brush.pen.reset_transform()

@@ -30,8 +30,14 @@ pub fn blank_canvas(width: Int, height: Int) -> HTMLCanvasElement {
   canvas = document.create_element("canvas")
   canvas.width = width
   canvas.height = height
+  Brush(canvas).pen.direction = :ltr
   canvas
 }
+
+// Whether the browser has wiped a canvas from `blank_canvas`, as it does when it resets its
+// graphics. That resets the pen too, so it shows in a setting that nothing else touches. A listener
+// would keep every canvas in memory for as long as the painting went on.
+pub fn is_wiped(canvas: HTMLCanvasElement) -> Bool { Brush(canvas).pen.direction != :ltr }
 
 // Gives a canvas as many pixels as it covers on the screen. Returns true if that wiped it.
 pub fn sharpen(canvas: HTMLCanvasElement) -> Bool {

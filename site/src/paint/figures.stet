@@ -2,7 +2,7 @@
 import browser
 import ../schedule { Convention }
 import ../vector { Vector }
-import ./brush { Brush, blank_canvas, color_of }
+import ./brush { Brush, blank_canvas, color_of, is_wiped }
 
 const skin_tones = ["#f6d2b0", "#d9a273", "#9a6542"]
 
@@ -21,6 +21,8 @@ pub fn Stamps.new(scale: F64) -> Stamps {
 
   Stamps { pictures }
 }
+
+pub fn Stamps.are_whole(self) -> Bool { not @pictures.any(is_wiped) }
 
 fn picture_of(convention: Convention, skin: Str, scale: F64) -> HTMLCanvasElement {
   size = (stamp_size * scale).ceil().to_int_clamped(1, 512)
