@@ -1,7 +1,7 @@
 // The clock shows five minutes for each second of play.
-import test_tabs { BrowserTab, becomes_true, css, open_blank_tab, open_tab, wait }
+import test_tabs { BrowserTab, becomes_true, css, open_tab, wait }
 import ./helpers {
-  badge_text, color_at, is_coordinator_at, on_canvas, send_to, start_day, wait_for_diagram,
+  badge_text, color_at, is_coordinator_at, on_canvas, send_to, start_day, start_on_phone, wait_for_diagram,
 }
 
 with test_tabs
@@ -205,16 +205,6 @@ test "a second finger goes back, and the first steers again once it moves" {
   tab.finger_move(css("canvas"), x + 40.0, y)
   wait(1s)
   expect is_coordinator_at(tab, 13.5, 13.0)
-}
-
-fn start_on_phone(address: Str) -> BrowserTab {
-  tab = open_blank_tab()
-  tab.add_touch_screen()
-  tab.resize(390, 800)
-  tab.visit(address)
-  tab.set_frame_rate(4)
-  tab.tap("Open the doors")
-  tab
 }
 
 fn expect_desk_to_fit(tab: BrowserTab, width: Int) {

@@ -1,4 +1,4 @@
-import test_tabs { BrowserTab, TestColor, becomes_true, css, open_tab, wait }
+import test_tabs { BrowserTab, TestColor, becomes_true, css, open_blank_tab, open_tab, wait }
 import ./day { Day, Plan }
 import ./hotel
 import ./layouts { Layout }
@@ -25,6 +25,16 @@ pub fn start_day(label: Str = "Friday") -> BrowserTab {
   tab.click(label)
   tab.click("Open the doors")
   wait(100ms)
+  tab
+}
+
+pub fn start_on_phone(address: Str) -> BrowserTab {
+  tab = open_blank_tab()
+  tab.add_touch_screen()
+  tab.resize(390, 800)
+  tab.visit(address)
+  tab.set_frame_rate(4)
+  tab.tap("Open the doors")
   tab
 }
 
