@@ -150,6 +150,12 @@ It's painted again by the first frame after the browser gives the canvas back.
 - Only tested, by the scripts in test/: they restart Chromium's GPU process in the demonstration, in play, in a pause and on the closing screen. Then they give the page a second's frames, and compare every pixel with a run that had no reset. On each of those screens they also imitate the reset of one canvas at a time, including those that hold the floor and the guests.
 - No real graphics card was tried. The scripts' GPU runs in software, so their second is on the page's clock. That GPU was timed by hand: it takes a second and a half over its first frame, and up to four seconds over a whole day's diagram, which is about as long as it takes with no reset.
 
+**Pause and Mute work whatever else is being touched, once for each press.**
+
+So do the pause dialog's buttons. Muting doesn't interrupt the steering, and a finger that was down before a pause presses nothing as it lifts.
+
+- Only tested: a tap on each of those buttons, the badge or the back arrow does what one click does, with up to three fingers landing and lifting in six orders. Mute and Pause are also tapped while another finger drags beside the floor.
+
 **A muted game makes no sound.**
 
 Mute is one setting, which the browser keeps. Using it neither starts nor resumes a day, and the focus begins on "Open the doors" and on "Resume". A tone that has already begun dies away, within half a second.
@@ -196,7 +202,7 @@ It's all in site/src. The steering only proposes steps, in floating point. `floo
 | The season | `season`, `layouts`, `bookings/`, and `occasion`, which is a day or a booking |
 | Time and history, also with claims | `playback`, `journal` |
 | The page's state | `game`, `address`, `controls`, `records`, `sound`, `speaker` |
-| Views | `app`, `briefing`, `season_picker`, `desk`, `run_sheet`, `stage`, `closing` |
+| Views | `app`, `briefing`, `season_picker`, `desk`, `run_sheet`, `stage`, `closing`, `tap_button` |
 | Drawing | `paint/` |
 
 The bookings' programs were found by a one-off search, which added a talk at a time and simulated the automatic player and the trick. They're plain data now, and can be edited by hand. A change to the steering may unsettle them, and `season.tests` then says which.

@@ -155,8 +155,9 @@ canvas {
 .clock { display: flex; align-items: center }
 .clock h1 { flex: 1; font-size: 1.25rem; white-space: nowrap }
 .clock time { display: block; font-weight: normal; font-variant-numeric: lining-nums tabular-nums }
+.clock button { touch-action: none }
 
-.go-back { gap: 0.1rem; touch-action: none }
+.go-back { gap: 0.1rem }
 .go-back span { font-size: 0.8rem; font-weight: bold; font-variant-numeric: tabular-nums }
 
 .lanyard { display: block; width: 100%; padding: 0; perspective: 40rem; touch-action: none }

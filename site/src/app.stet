@@ -8,6 +8,7 @@ import ./game
 import ./sound { MuteButton }
 import ./speaker { BrowserSpeaker, Speaker }
 import ./stage { Stage }
+import ./tap_button { TapButton }
 
 with Speaker = BrowserSpeaker {}
 
@@ -43,20 +44,29 @@ fn release_key(event: KeyEvent) {
   controls.release_key(event)
 }
 
+// A finger that was down before a pause would click whatever the dialog has put under it.
+fn lift_finger(event: BasicEvent) {
+  if game.phase == :paused { event.prevent_default() }
+}
+
 view Page() {
   <main
     class="dark is-{game.phase.name}"
     on.keydown={press_key(event)}
     on.keyup={release_key(event)}
   >
-    <div class="panel">
+    <div class="panel" on.touchend={lift_finger(event)}>
       match game.phase {
         :briefing => <Briefing/>
         :playing | :paused => <Desk/>
         :closing => <Summary/>
       }
     </div>
-    if game.phase == :closing { <Diagram/> } else { <div class="stage"><Stage/></div> }
+    if game.phase == :closing {
+      <Diagram/>
+    } else {
+      <div class="stage" on.touchend={lift_finger(event)}><Stage/></div>
+    }
     if game.phase == :paused { <PauseDialog/> }
   </main>
 }
@@ -72,9 +82,11 @@ view PauseDialog() {
     <p>"Walk with the arrow keys or WASD, or press where you want to go."</p>
     <shortcuts.Sheet commands={commands}/>
     <footer>
-      <button class="ghost" on.click={game.brief(game.occasion)}>{game.occasion.way_back()}</button>
-      <button on.click={game.start()}>"Start over"</button>
-      <button class="primary" autofocus on.click={game.resume()}>"Resume"</button>
+      <TapButton class="ghost" on.press={game.brief(game.occasion)}>
+        {game.occasion.way_back()}
+      </TapButton>
+      <TapButton on.press={game.start()}>"Start over"</TapButton>
+      <TapButton class="primary" autofocus on.press={game.resume()}>"Resume"</TapButton>
     </footer>
   </dialog.Dialog>
 }

@@ -5,6 +5,7 @@ import ./game
 import ./run_sheet { RunSheet }
 import ./schedule { Convention, time_of_day }
 import ./sound { MuteButton }
+import ./tap_button { TapButton }
 
 pub view Desk() {
   live clock = time_of_day(game.scene.day.crowd.tick)
@@ -13,9 +14,9 @@ pub view Desk() {
     <h1>"{game.occasion.label()} " <time>{@clock}</time></h1>
     <MuteButton/>
     <GoBackButton/>
-    <button class="icon ghost" aria-label="Pause" on.click={game.pause()}>
+    <TapButton class="icon ghost" aria-label="Pause" on.press={game.pause()}>
       <Icon name={icons.pause}/>
-    </button>
+    </TapButton>
   </header>
   <BadgeButton/>
   <Coach/>

@@ -171,3 +171,16 @@ test "a finger that slides off Mute or Pause hasn't tapped it" {
     expect not is_muted(tab) and not is_paused(tab)
   }
 }
+
+test "scrolling the opening screen from Mute doesn't press it" {
+  set_time_limit(120s)
+  tab = start_on_phone("/")
+  tab.resize(320, 568)
+  tab.reload()
+  touch(tab, "Mute", 1)
+  tab.finger_move("Mute", 20.0, 1.0)
+  tab.finger_up()
+  expect tab.attribute("Mute", "aria-pressed") == "false"
+  tab.tap("Mute")
+  expect tab.attribute("Mute", "aria-pressed") == "true"
+}

@@ -5,18 +5,19 @@ import storage
 import ./day { Outcome }
 import ./schedule { Convention }
 import ./speaker { Speaker }
+import ./tap_button { TapButton }
 
 live is_muted = storage.slot("ballroom-muted", false)
 
 pub view MuteButton() {
-  <button
+  <TapButton
     class="icon ghost"
     aria-label="Mute"
     aria-pressed={@is_muted.value}
-    on.click={@is_muted.set(not @is_muted.value)}
+    on.press={@is_muted.set(not @is_muted.value)}
   >
     <Icon name={if @is_muted.value { icons.volume_x } else { icons.volume_2 }}/>
-  </button>
+  </TapButton>
 }
 
 // One side of the badge buzzes, and the other sparkles.
