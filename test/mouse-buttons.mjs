@@ -60,10 +60,7 @@ async function start_over(tab) {
   await tab.play(0.25)
 }
 
-await with_tab({}, async tab => {
-  const mouse = new Mouse(tab)
-  await tab.resize(1280, 800)
-  await tab.click("Open the doors")
+async function try_quick_clicks(tab, mouse) {
   await mouse.move_to([12, 18])
   await mouse.toggle("right")
   await new Promise(resolve => setTimeout(resolve, 30))
@@ -81,4 +78,57 @@ await with_tab({}, async tab => {
   await tab.play(0.25)
   assert.equal(await badge(tab), "Magician")
   assert.ok(await has_dot_at(tab, [12, 18]), "the dot moved after the left button was let go")
+}
+
+// The mouse moves after each step. Her dot must be wherever it last was with the left button down.
+async function try_order(tab, mouse, order) {
+  const places = [22, 24, 26, 28, 30].map(x => [x, 13])
+  let dot = null, is_flipped = false
+  async function check_at(place) {
+    if (mouse.held.has("left")) dot = place
+    await tab.play(0.25)
+    const dots = await Promise.all(places.map(it => has_dot_at(tab, it)))
+    assert.deepEqual(dots, places.map(it => it === dot), `her dot is wrong in ${order}`)
+    assert.equal(await badge(tab), is_flipped ? "Magician" : "Beekeeper", `a flip in ${order}`)
+  }
+
+  await start_over(tab)
+  await mouse.move_to(places[0])
+  for (const [i, button] of order.entries()) {
+    await mouse.toggle(button)
+    is_flipped ||= button === "right"
+    await check_at(places[i])
+    await mouse.move_to(places[i + 1])
+    await check_at(places[i + 1])
+  }
+}
+
+// A drag goes on off the canvas, and ends there, whichever button began it.
+async function try_leaving(tab, mouse, pressed, released) {
+  await start_over(tab)
+  await mouse.move_to([22, 13])
+  for (const button of pressed) await mouse.toggle(button)
+  await mouse.move_to([28, 28])
+  for (const button of released) await mouse.toggle(button)
+  await mouse.move_to([24, 13])
+  await tab.play(0.25)
+  assert.ok(await has_dot_at(tab, [28, 24.82]), `a drag is wrong in ${pressed},${released}`)
+}
+
+await with_tab({}, async tab => {
+  const mouse = new Mouse(tab)
+  await tab.resize(1280, 800)
+  await tab.click("Open the doors")
+  await try_quick_clicks(tab, mouse)
+
+  for (const other of ["right", "middle"]) {
+    const pairs = [["left", other], [other, "left"]]
+    for (const [first, second] of pairs) {
+      await try_order(tab, mouse, [first, first, second, second])
+      for (const released of pairs) {
+        await try_order(tab, mouse, [first, second, ...released])
+        await try_leaving(tab, mouse, [first, second], released)
+      }
+    }
+  }
 })
