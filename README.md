@@ -156,6 +156,12 @@ So do the pause dialog's buttons. Muting doesn't interrupt the steering, and a f
 
 - Only tested: a tap on each of those buttons, the badge or the back arrow does what one click does, with up to three fingers landing and lifting in six orders. Mute and Pause are also tapped while another finger drags beside the floor.
 
+**On the floor, each mouse button does its own job, whichever is pressed or let go first.**
+
+The right flips her badge once, and the left steers until it's let go.
+
+- Only tested, by a script in test/: the left button with the right, and with the middle, in every order, and drags that end off the canvas.
+
 **A muted game makes no sound.**
 
 Mute is one setting, which the browser keeps. Using it neither starts nor resumes a day, and the focus begins on "Open the doors" and on "Resume". A tone that has already begun dies away, within half a second.

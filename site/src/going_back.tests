@@ -1,7 +1,8 @@
 // The clock shows five minutes for each second of play.
 import test_tabs { BrowserTab, becomes_true, css, open_tab, wait }
 import ./helpers {
-  badge_text, color_at, is_coordinator_at, on_canvas, send_to, start_day, start_on_phone, wait_for_diagram,
+  badge_text, color_at, is_coordinator_at, on_canvas, send_to, start_day, start_on_phone,
+  wait_for_diagram,
 }
 
 with test_tabs

@@ -26,7 +26,8 @@ pub view TapButton(on.press, children: view(), ...button) {
 
 fn lifts_inside(event: BasicEvent) -> Bool {
   lift = browser.event_of(event.handle)?.as<TouchEvent>() else panic("not a touch")
-  box = lift.current_target?.as<browser.Element>()?.get_bounding_client_rect() else panic("no button")
+  box = lift.current_target?.as<browser.Element>()?.get_bounding_client_rect()
+    else panic("no button")
   lift.changed_touches.any(
     touch => box.left <= touch.client_x <= box.right and box.top <= touch.client_y <= box.bottom
   )
