@@ -1,5 +1,7 @@
-import ./day { Day }
+import math { tau }
+import ./day { Day, Plan }
 import ./hotel { Venue }
+import ./schedule { Session }
 import ./weekend { Weekday }
 
 const sample = [
@@ -46,4 +48,93 @@ test "a walk round a corner is drawn whole, unless a stride would cut through th
   to = Point { x: 17_400, y: 14_750 }
   expect walks_round_corner(Point { x: 16_600, y: 14_450 }, to).map(walk => walk.size) == [14]
   expect walks_round_corner(Point { x: 16_600, y: 14_300 }, to).map(walk => walk.size) == [7, 7]
+}
+
+// A while in which she holds one of eight directions, or none.
+data Spell { flips: Bool, direction: Int?, ticks: Int } where 1 <= ticks <= 45
+
+fn Spell.heading(self) -> Vector {
+  @direction.map(eighths => Vector.at_angle(tau * F64(eighths % 8) / 8.0)) else Vector {}
+}
+
+// She's among a crowd that's about to leave, in its way, or beside the partition that it passes.
+table Start | place: Vector {
+  among     | Vector(12.0, 4.0)
+  ahead     | Vector(14.5, 6.5)
+  beside    | Vector(17.4, 6.4)
+}
+
+// One track crosses the ballroom, and she starts as a Beekeeper.
+fn crossing_of(convention: Convention, start: Start) -> Day {
+  opening = Session {
+    convention,
+    track: 0,
+    start_second: 0,
+    activity: :mingle,
+    venue: :rose,
+    title: "",
+  }
+
+  program = [opening, Session { ..opening, start_second: 15, activity: :talk, venue: :velvet }]
+  Day(Plan { program, partitions: Weekday.friday.plan().partitions, start: start.place })
+}
+
+fn first_six(spells: [Spell]) -> [Spell] { spells[..min(spells.size, 6)] }
+
+test "if nothing steers her, she walks nowhere, however she flips" (
+  start: Start,
+  spells: List<Spell>,
+) {
+  set_time_limit(120s)
+  var day = crossing_of(:beekeepers, start)
+  for spell in first_six(spells) {
+    if spell.flips { day.flip_badge() }
+    for _ in 0..spell.ticks { day.advance(Vector {}) }
+  }
+
+  expect totals(day.journal.route).walked == 0.0
+}
+
+test "among strangers she rides nowhere, however she stops and starts" (
+  start: Start,
+  spells: List<Spell>,
+) {
+  set_time_limit(120s)
+  var day = crossing_of(:magicians, start)
+  for spell in first_six(spells) {
+    for _ in 0..spell.ticks { day.advance(spell.heading()) }
+  }
+
+  expect totals(day.journal.route).carried == 0.0
+}
+
+test "every stride is ridden or walked, and with nothing steering only her last steps are walked" (
+  start: Start,
+  spells: List<Spell>,
+) {
+  set_time_limit(120s)
+
+  // She walks at most 57 millimeters in a tick, and loses a fifth of that pace at each as she
+  // stops.
+  var day = crossing_of(:beekeepers, start), own_stride = 0.0
+  for spell in first_six(spells) {
+    if spell.flips { day.flip_badge() }
+    for _ in 0..spell.ticks {
+      from = day.crowd.coordinator()
+      day.advance(spell.heading())
+      stride = from.distance_to(day.crowd.coordinator())
+      split = totals(day.journal.route[day.crowd.tick - 1..])
+      expect split.carried >= 0.0 and split.walked >= 0.0
+      expect (split.carried + split.walked - stride).abs() < 1e-9
+
+      own_stride = if spell.direction is none { 0.8 * own_stride } else { 0.057 }
+      if spell.direction is none {
+        // A step is rounded to whole millimeters.
+        expect split.walked <= own_stride + 0.002
+      } else {
+        expect split.carried
+          == if day.crowd.current(day.showing).is_sweeping() { stride } else { 0.0 }
+      }
+    }
+  }
 }
