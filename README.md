@@ -139,6 +139,12 @@ She walks straight if the line is open, and otherwise goes round the partitions 
 - Proved: the route that's recorded has her place and her badge after every tick.
 - Only tested: the rest. Page tests finish all three days, and read pixels of the diagram and of the saved picture. On Saturday and Sunday they check each microphone's marker.
 
+**If nothing steered her, she walked 0 m, and if no colleague moved her, she rode 0 m.**
+
+While a key or a press is steering her, she's riding if a stream is moving her faster than she could walk, and is otherwise walking. When nothing is, whatever the crowd moves her is ridden, however slowly, and her own last steps are walked. The two figures add up to her route, for the day and for each leg, before each is rounded to a meter.
+
+- Only tested: all of that, stride by stride, on ways of playing that are drawn at random among 80 guests. Page tests read the figures for Friday, Sunday and booking 21 untouched, and for a walk of twenty short taps.
+
 **The numbers on a canvas agree with the run sheet.**
 
 - Only tested, by reading digits from pixels: the seconds in the ring, at three moments on Friday, the number on every marker in Saturday's and Sunday's saved pictures, and four of Saturday's on the screen. The reader knows the digits of DejaVu Sans and Liberation Sans, and may misread another system font.

@@ -85,8 +85,11 @@ fn undertow(colleague: Body, coordinator: Vector) -> Vector {
 }
 
 // Her velocity when she walks toward `heading` in this current.
-pub fn Current.carry(self, heading: Vector) -> Vector {
-  heading.at_most(1.0) * (own_pace * (1.0 - chat_drag * @chatter())) + @flow * @grip
+pub fn Current.carry(self, heading: Vector) -> Vector { @footwork(heading) + @flow * @grip }
+
+// The part of that which is her own walking.
+pub fn Current.footwork(self, heading: Vector) -> Vector {
+  heading.at_most(1.0) * (own_pace * (1.0 - chat_drag * @chatter()))
 }
 
 fn Current.chatter(self) -> F64 { @grip * max(1.0 - @flow.length() / (guest_pace * 0.6), 0.0) }

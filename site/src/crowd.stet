@@ -24,7 +24,8 @@ pub data Guest { ticket: Ticket, session: Int, velocity: Vector = Vector {} }
 // Whether they're between sessions, and not just shuffling about at one.
 pub fn Guest.is_hurrying(self) -> Bool { @velocity.length() > steering.guest_pace * 0.6 }
 
-// A crowd keeps no record of her badge. It's shown one afresh at each tick.
+// A crowd keeps no record of her badge. It's shown one afresh at each tick. `footwork` is the part
+// of her velocity that comes from her own walking, and is only for the journal.
 pub type Crowd {
   pub readonly program: List<Session>,
   pub readonly guests: List<Guest>,
@@ -32,6 +33,7 @@ pub type Crowd {
   pub readonly tick: Int,
   pub readonly wayfinder: Wayfinder,
   pub readonly coordinator_velocity: Vector = Vector {},
+  pub readonly footwork: Vector = Vector {},
 }
   claim @floor.inside + @floor.outside == @guests.size
   claim @tick >= 0
@@ -144,10 +146,12 @@ pub fn Crowd.advance(edit self, showing: Convention, heading: Vector) {
   }
 
   guests = @steered_guests(showing)
-  velocity = eased(@coordinator_velocity, @current(showing).carry(heading))
+  current = @current(showing)
+  velocity = eased(@coordinator_velocity, current.carry(heading))
   @floor.move_everyone(guests.map(guest => step_at(guest.velocity)), step_at(velocity))
   @guests = guests
   @coordinator_velocity = velocity
+  @footwork = eased(@footwork, current.footwork(heading))
   @tick += 1
 }
 

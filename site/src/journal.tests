@@ -5,10 +5,10 @@ import ./schedule { Session }
 import ./weekend { Weekday }
 
 const sample = [
-  Footprint { place: Vector(0.0, 0.0), showing: :beekeepers, is_carried: false },
-  Footprint { place: Vector(1.0, 0.0), showing: :beekeepers, is_carried: false },
-  Footprint { place: Vector(4.0, 4.0), showing: :magicians, is_carried: true },
-  Footprint { place: Vector(4.0, 6.0), showing: :magicians, is_carried: false },
+  Footprint { place: Vector(0.0, 0.0), showing: :beekeepers, walked_share: 1.0 },
+  Footprint { place: Vector(1.0, 0.0), showing: :beekeepers, walked_share: 1.0 },
+  Footprint { place: Vector(4.0, 4.0), showing: :magicians, walked_share: 0.0 },
+  Footprint { place: Vector(4.0, 6.0), showing: :magicians, walked_share: 1.0 },
 ]
 
 expect totals(sample) == Totals { walked: 3.0, carried: 5.0, flips: 1 }
@@ -137,4 +137,13 @@ test "every stride is ridden or walked, and with nothing steering only her last 
       }
     }
   }
+}
+
+// Small talk has slowed her to 0.51 meters a second, from which ten ticks take her 61 millimeters.
+test "as she comes to a stop in a crowd, her last steps are walked and its nudging is ridden" {
+  var day = crossing_of(:beekeepers, :among)
+  for _ in 0..30 { day.advance(Vector(0.0, 1.0)) }
+  for _ in 0..10 { day.advance(Vector {}) }
+  split = totals(day.journal.route[30..])
+  expect 0.05 < split.walked < 0.065 and split.carried > 0.005
 }
