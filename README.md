@@ -29,7 +29,7 @@ The place that you last pressed is forgotten, and a walking key that's held keep
 
 ## The season
 
-"Season" has thirty bookings, which are played like days, and are the same on every visit. One trick nearly wins the three days: when a microphone becomes the next, wear its talk's badge, press it once, and wait. It wins no booking, so you have to look for the stream that's going your way, whoever's it is.
+"Season" has thirty bookings, which are played like days, and are the same on every visit. One trick nearly wins the three days: when a microphone becomes the next, wear its talk's badge, press it once, and wait. By itself it wins no booking.
 
 | Bookings | Guests | Microphones | The trick misses at least |
 |-|-|-|-|
@@ -43,7 +43,7 @@ To help you read the room, on the three days too:
 
 - A notice at a venue says where its guests are about to go, from three seconds before the first sets off until the last does.
 - A venue's sign always has its name, beside the title of its session.
-- The run sheet has the time and the stage of each talk to come.
+- The run sheet has the time and the stage of each talk to come, where the window has room for them.
 
 ## The rules that it keeps
 
@@ -202,9 +202,21 @@ No test hears what the browser makes of a tone, or reads the words of the signs 
 - On the narrowest phones the head count has a row of its own, below the three buttons.
 - The game pauses when its window loses the focus.
 
+## Limits
+
+- A pause lets go of held keys. A walking key that's held through one has to be pressed again.
+- One damaged score in the browser's storage hides them all, and the next finish starts a new record.
+- During play, an upright or very short window lists only the next talk.
+- A remark, such as "Pick a card!", can cover the ring's number or a notice.
+- A double tap on "Open the doors" can flip the badge, which appears under the finger on an upright phone.
+- High-contrast mode doesn't highlight the chosen booking. The text below the bookings still names it.
+- The trick wins 13 of the 30 bookings if the player also flips whenever the line under the badge says to.
+
 ## The code
 
-It's all in site/src. The steering only proposes steps, in floating point. `floor.stet` and `walls.stet` decide where they end, in whole millimeters, so a change to the steering can't break a wall or a count.
+The game is in site/src. The scripts in test/ drive the built site in Chromium, for what a page test can't do.
+
+The steering only proposes steps, in floating point. `floor.stet` and `walls.stet` decide where they end, in whole millimeters, so a change to the steering can't break a wall or a count.
 
 | Part | Files |
 |-|-|
