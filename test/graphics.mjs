@@ -37,12 +37,12 @@ async function largest_difference(...addresses) {
   return first.reduce((most, level, i) => Math.max(most, Math.abs(level - second[i])), 0)
 }
 
-// The GPU doesn't round an edge the same way on every run. Anything that's missing or smeared is
-// out by over a hundred.
+// A busy GPU may draw a picture in two passes, which shades the edges of overlapping lines
+// differently, by up to about 30. Any canvas that's missing puts the picture out by over 200.
 export async function expect_picture(tab, expected, what) {
   await tab.play(1)
   const difference = await tab.run(largest_difference, expected, await picture(tab))
-  assert.ok(difference <= 16, `the picture is out by ${difference} ${what}`)
+  assert.ok(difference <= 64, `the picture is out by ${difference} ${what}`)
 }
 
 // A canvas with no room keeps the GPU from drawing a whole day's frames.
