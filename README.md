@@ -149,18 +149,16 @@ While a key or a press is steering her, she's riding if a stream is moving her f
 
 - Only tested, by reading digits from pixels: the seconds in the ring, at three moments on Friday, the number on every marker in Saturday's and Sunday's saved pictures, and four of Saturday's on the screen. The reader knows the digits of DejaVu Sans and Liberation Sans, and may misread another system font.
 
-**After the browser resets its graphics, the whole picture comes back by itself.**
+**After a graphics reset, the whole picture is painted again within a second of the canvas coming back.**
 
-It's painted again by the first frame after the browser gives the canvas back.
-
-- Only tested, by the scripts in test/: they restart Chromium's GPU process in the demonstration, in play, in a pause and on the closing screen. Then they give the page a second's frames, and compare every pixel with a run that had no reset. On each of those screens they also imitate the reset of one canvas at a time, including those that hold the floor and the guests.
-- No real graphics card was tried. The scripts' GPU runs in software, so their second is on the page's clock. That GPU was timed by hand: it takes a second and a half over its first frame, and up to four seconds over a whole day's diagram, which is about as long as it takes with no reset.
+- Only tested, by the scripts in test/: they restart Chromium's GPU process in the demonstration, in play, in a pause and on the closing screen. Then they give the page a second's frames, and compare every pixel with a run that had no reset, allowing for the shading of edges. On each of those screens they also imitate the reset of one canvas at a time, including those that hold the floor and the guests.
+- No real graphics card was tried. The scripts' GPU runs in software, so their second is on the page's clock. That GPU was timed by hand: after a restart it takes a second and a half to draw the room, under a second for a leg's diagram, and up to four for a whole day's, which takes it three with no reset.
 
 **Pause and Mute work whatever else is being touched, once for each press.**
 
 So do the pause dialog's buttons. Muting doesn't interrupt the steering, and a finger that was down before a pause presses nothing as it lifts.
 
-- Only tested: a tap on each of those buttons, the badge or the back arrow does what one click does, with up to three fingers landing and lifting in six orders. Mute and Pause are also tapped while another finger drags beside the floor.
+- Only tested: a tap on Pause, Mute, "Resume", "Start over", the badge or the back arrow does what one click does, with up to three fingers landing and lifting in six orders. Mute and Pause are also tapped while another finger drags beside the floor, and "Choose a day" while one rests on it.
 
 **On the floor, each mouse button does its own job, whichever is pressed or let go first.**
 
@@ -193,6 +191,7 @@ No test hears what the browser makes of a tone, or reads the words of the signs 
 - A badge can't be read through a wall or a partition.
 - A score is saved as soon as the last microphone is settled. Play runs on for two seconds after that, and going back begins those two seconds again.
 - Going back always takes a use, even at the very start of a day or the very moment of a verdict. A finger or a mouse button that's still down on the floor steers again as soon as it moves.
+- A press stops steering her once she's at its dot, even if it's still held, and opposite keys steer her nowhere. What the crowd moves her then is ridden.
 - The buttons that leave the closing diagram wait a second, so that a last tap can't dismiss it.
 - A day's program is the same each time, so it can be learned and scores can be compared.
 - Choosing replaces the address, so Back doesn't step through every choice. Only `#booking=1` to `#booking=30`, spelled just so, name a booking.
