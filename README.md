@@ -208,6 +208,7 @@ No test hears what the browser makes of a tone, or reads the words of the signs 
 - During play, an upright or very short window lists only the next talk.
 - A remark, such as "Pick a card!", can cover the ring's number or a notice.
 - A double tap on "Open the doors" can flip the badge, which appears under the finger on an upright phone.
+- The badge and the back arrow miss a tap while another finger is dragging beside the floor.
 - High-contrast mode doesn't highlight the chosen booking. The text below the bookings still names it.
 - The trick wins 13 of the 30 bookings if the player also flips whenever the line under the badge says to.
 
