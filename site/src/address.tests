@@ -1,5 +1,5 @@
 import test_tabs { BrowserTab, becomes_true, css, open_tab, wait }
-import ./helpers { details, follow_understudy, start_booking, start_day, tile }
+import ./helpers { details, follow_understudy, records_key, start_booking, tile, wait_in_steps }
 import ./season { booking }
 
 test "each booking has an address that leads back to it, and no other address does" {
@@ -68,8 +68,8 @@ test "neither a booking that's left by its address nor a demonstration is scored
 
   // Its last talk starts within 100 seconds.
   tab.set_frame_rate(4)
-  for _ in 0..21 { wait(5s) }
+  wait_in_steps(105s)
   expect is_opening_screen(tab, "The Wrong Crowd")
     and tab.count(css(".bookings .is-unplayed")) == 30
-  expect tab.stored(:local, "ballroom-records") is none
+  expect tab.stored(:local, records_key) is none
 }

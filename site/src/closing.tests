@@ -1,8 +1,8 @@
 import test_tabs { BrowserTab, TestColor, becomes_true, css, open_tab, wait }
 import ./digits { digits_at }
 import ./helpers {
-  badge_text, color_at, follow_understudy, sit_out_saturday, sit_out_sunday, start_booking,
-  start_day, tile, wait_for_diagram, win_friday,
+  badge_text, color_at, follow_understudy, honey, sit_out_saturday, sit_out_sunday, start_booking,
+  start_day, tile, violet, wait_for_diagram, white, win_friday,
 }
 import ./picture { saved_picture }
 import ./season { booking }
@@ -11,9 +11,6 @@ import ./weekend { Weekday }
 
 with test_tabs
 
-const honey = TestColor { r: 255, g: 194, b: 51, a: 255 }
-const violet = TestColor { r: 185, g: 140, b: 255, a: 255 }
-const white = TestColor { r: 255, g: 255, b: 255, a: 255 }
 const paper = TestColor { r: 246, g: 239, b: 223, a: 255 }
 const stone = TestColor { r: 111, g: 104, b: 87, a: 255 }
 const green = TestColor { r: 23, g: 121, b: 74, a: 255 }

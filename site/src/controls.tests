@@ -1,7 +1,7 @@
 // On Friday she starts at (12, 13), and no stream reaches her in the first two and a half seconds.
-import test_tabs { BrowserTab, becomes_true, css, role, wait }
+import test_tabs { becomes_true, css, role, wait }
 import ./helpers {
-  badge_text, color_at, is_coordinator_at, on_canvas, point_at, send_to, start_day,
+  badge_text, clock, has_dot_at, is_coordinator_at, on_canvas, point_at, send_to, start_day,
 }
 
 with test_tabs
@@ -66,9 +66,6 @@ test "a press on a wall or a sign puts the dot beside it, and it goes once she h
   wait(1s * seconds - 100ms)
   expect is_coordinator_at(tab, dot_x, dot_y) and not has_dot_at(tab, dot_x + 0.35, dot_y)
 }
-
-// The dot is nearly white, and the floor is dark, even where her badge lights it.
-fn has_dot_at(tab: BrowserTab, x: F64, y: F64) -> Bool { color_at(tab, x, y).b > 150 }
 
 test "a drag finds its way as a press does, also on an upright phone" {
   set_time_limit(120s)
@@ -144,9 +141,7 @@ test "any finger on the floor can drag her destination, whichever other has been
       tab.finger_up(finger: lifted)
       tab.finger_move(css("canvas"), x, y, finger: dragged)
       wait(100ms)
-
-      // A white dot marks her destination on the dark carpet.
-      expect color_at(tab, 30.0, 13.0).r > 150
+      expect has_dot_at(tab, 30.0, 13.0)
       tab.cancel_touch()
     }
   }
@@ -175,10 +170,10 @@ test "a pause stops the clock, and lets go of the keys" {
   tab.key_down("right")
   tab.press("escape")
   wait(5s)
-  expect tab.texts(css(".clock time")) == ["8:05 am"]
+  expect clock(tab) == "8:05 am"
   tab.press("escape")
   wait(1200ms)
-  expect tab.texts(css(".clock time")) == ["8:10 am"] and is_coordinator_at(tab, 12.0, 13.0)
+  expect clock(tab) == "8:10 am" and is_coordinator_at(tab, 12.0, 13.0)
 }
 
 test "leaving the tab pauses the game, and Start over begins afresh" {
@@ -191,7 +186,7 @@ test "leaving the tab pauses the game, and Start over begins afresh" {
   expect tab.is_visible(role(:dialog, "Paused"))
   tab.click("Start over")
   wait(800ms)
-  expect tab.texts(css(".clock time")) == ["8:00 am"] and badge_text(tab) == "Beekeeper"
+  expect clock(tab) == "8:00 am" and badge_text(tab) == "Beekeeper"
   expect is_coordinator_at(tab, 12.0, 13.0)
 }
 

@@ -1,6 +1,8 @@
 import test_tabs { BrowserTab, becomes_true, css, wait }
 import ./digits { digits_at }
-import ./helpers { color_at, reach_first_microphone, send_to, start_day }
+import ./helpers {
+  clock, color_at, honey, reach_first_microphone, send_to, start_day, violet, white,
+}
 import ./vector { Vector }
 
 with test_tabs
@@ -19,9 +21,9 @@ test "the first talk counts down, and is missed at the time on the run sheet" {
   wait(500ms)
   expect tab.texts(css(".next")) == ["1 Plan Bee 9:20 am, Velvet Stage 16 s"]
   wait(15s)
-  expect results(tab) == ["1 s"] and tab.texts(css(".clock time")) == ["9:15 am"]
+  expect results(tab) == ["1 s"] and clock(tab) == "9:15 am"
   wait(1s)
-  expect results(tab) == ["Missed", "14 s"] and tab.texts(css(".clock time")) == ["9:20 am"]
+  expect results(tab) == ["Missed", "14 s"] and clock(tab) == "9:20 am"
   expect tab.texts(css(".next small")) == ["10:30 am, Rose Stage"]
 }
 
@@ -72,12 +74,10 @@ test "a ride reaches the first microphone early, and the beacon moves on to the 
   tab = start_day()
 
   // These are on the east side of each microphone's ring.
-  honey = color_at(tab, 33.0, 24.0)
-  expect (honey.r, honey.g, honey.b) == (255, 194, 51) and color_at(tab, 13.0, 2.0).b < 200
+  expect color_at(tab, 33.0, 24.0) == honey and color_at(tab, 13.0, 2.0).b < 200
   reach_first_microphone(tab)
   wait(100ms)
-  violet = color_at(tab, 13.0, 2.0)
-  expect (violet.r, violet.g, violet.b) == (185, 140, 255)
+  expect color_at(tab, 13.0, 2.0) == violet
 
   // The second talk starts 14 seconds after the first, so its countdown checks the time to spare.
   [spare_text, left_text] = results(tab) else panic("two rows should have results")
@@ -90,8 +90,7 @@ test "her arrow points round the partition, toward the first microphone" {
   tab = start_day()
 
   // This is 1.8 meters from her, on the line to (27, 18.5), which clears the partition's end.
-  arrow = color_at(tab, 13.7, 13.6)
-  expect (arrow.r, arrow.g, arrow.b) == (255, 255, 255)
+  expect color_at(tab, 13.7, 13.6) == white
 }
 
 test "the head count follows the crowd, and always adds up to the guest list" {

@@ -1,6 +1,6 @@
 // How far the closing screen says that she rode and walked.
 import test_tabs { BrowserTab, css, open_tab, wait }
-import ./helpers { start_day, wait_for_diagram }
+import ./helpers { start_day, wait_for_diagram, wait_in_steps }
 
 with test_tabs
 
@@ -17,7 +17,7 @@ test "on a day when nothing is touched, she rides all the way" {
   tab.set_frame_rate(4)
   if day is some(label) { tab.click(label) }
   tab.click("Open the doors")
-  for _ in 0..4 { wait(5s) }
+  wait_in_steps(20s)
   wait_for_diagram(tab)
   expect figures(tab) == [ridden, "0 m", "0 flips"]
   for leg in 1..=legs {

@@ -1,12 +1,12 @@
 // A browser makes no click for a tap while another finger is down.
 import test_tabs { BrowserTab, css, wait }
-import ./helpers { badge_text, color_at, is_coordinator_at, on_canvas, start_on_phone }
+import ./helpers {
+  badge_text, clock, desk_mute, dialog_mute, has_dot_at, is_coordinator_at, is_muted, on_canvas,
+  start_on_phone, uses_left,
+}
 
 with test_tabs
 
-const desk_mute = `.clock [aria-label="Mute"]`
-
-fn is_muted(tab: BrowserTab) -> Bool { tab.attribute(css(desk_mute), "aria-pressed") == "true" }
 fn is_paused(tab: BrowserTab) -> Bool { tab.count(css("dialog")) == 1 }
 
 fn touch(tab: BrowserTab, target: Str, finger: Int) {
@@ -22,40 +22,39 @@ test "a second finger mutes while the first goes on steering, and then pauses" {
   touch(tab, "Mute", 2)
   tab.finger_up(finger: 2)
   wait(2s)
-  expect is_muted(tab) and is_coordinator_at(tab, 15.1, 13.0)
+  expect is_muted(tab, desk_mute) and is_coordinator_at(tab, 15.1, 13.0)
 
-  // A white dot marks her destination on the dark carpet.
   (left, top) = on_canvas(tab, 30.0, 10.0)
   tab.finger_move(css("canvas"), left, top)
   wait(250ms)
-  expect color_at(tab, 30.0, 10.0).b > 150
+  expect has_dot_at(tab, 30.0, 10.0)
 
   touch(tab, "Pause", 2)
   tab.finger_up(finger: 2)
   tab.finger_up()
   wait(3s)
-  expect is_paused(tab) and tab.texts(css(".clock time")) == ["8:10 am"]
+  expect is_paused(tab) and clock(tab) == "8:10 am"
 
   tab.tap("Resume")
   tab.tap("Mute")
-  expect not is_paused(tab) and not is_muted(tab)
+  expect not is_paused(tab) and not is_muted(tab, desk_mute)
 }
 
 // All that a button can change. Each round begins as a Magician, with two uses left.
-data State { phase: Text?, is_muted: Bool, badge: Text, uses: List<Text> }
+data State { phase: Text?, is_muted: Bool, badge: Text, uses: Text }
 
 fn state_of(tab: BrowserTab) -> State {
   State {
     phase: tab.attribute(css("main"), "class"),
-    is_muted: is_muted(tab),
+    is_muted: is_muted(tab, desk_mute),
     badge: badge_text(tab),
-    uses: tab.texts(css(".go-back")),
+    uses: uses_left(tab),
   }
 }
 
 fn begin_round(tab: BrowserTab, pauses: Bool) {
   if not is_paused(tab) { tab.press("escape") }
-  if is_muted(tab) { tab.click(css(`dialog [aria-label="Mute"]`)) }
+  if is_muted(tab, desk_mute) { tab.click(css(dialog_mute)) }
   tab.click("Start over")
   tab.press("backspace")
   tab.press("space")
@@ -76,7 +75,7 @@ test "a tap on any button in play or a pause does what one click does, whatever 
   set_time_limit(240s)
   (pauses, elsewhere) = each((false, "canvas"), (false, ".next"), (true, "dialog p"))
   buttons: List<Text> = if pauses {
-    [css(`dialog [aria-label="Mute"]`), "Start over", "Resume"]
+    [css(dialog_mute), "Start over", "Resume"]
   } else {
     ["Mute", "Go back five seconds", "Pause", css(".lanyard")]
   }
@@ -136,7 +135,7 @@ test "Mute and Pause take a tap while another finger is dragging beside the floo
     tab.finger_up(finger: 2)
   }
 
-  expect is_muted(tab) and is_paused(tab)
+  expect is_muted(tab, desk_mute) and is_paused(tab)
 }
 
 test "a finger that was down before a pause presses nothing as it lifts, wherever it is" {
@@ -168,7 +167,7 @@ test "a finger that slides off Mute or Pause hasn't tapped it" {
     touch(tab, button, 2)
     tab.finger_move(button, 20.0, 90.0, finger: 2)
     tab.finger_up(finger: 2)
-    expect not is_muted(tab) and not is_paused(tab)
+    expect not is_muted(tab, desk_mute) and not is_paused(tab)
   }
 }
 

@@ -1,19 +1,14 @@
-// The clock shows five minutes for each second of play.
 import test_tabs { BrowserTab, becomes_true, css, open_tab, wait }
 import ./helpers {
-  badge_text, color_at, is_coordinator_at, on_canvas, send_to, start_day, start_on_phone,
-  wait_for_diagram,
+  badge_text, clock, has_dot_at, is_coordinator_at, on_canvas, send_to, start_day, start_on_phone,
+  uses_left, wait_for_diagram, wait_in_steps, wait_until,
 }
 
 with test_tabs
 
 const button = "Go back five seconds"
 
-fn clock(tab: BrowserTab) -> Text { tab.texts(css(".clock time")).join("") }
-fn uses_left(tab: BrowserTab) -> Text { tab.texts(button).join("") }
 fn countdown(tab: BrowserTab) -> List<Text> { tab.texts(css(".next :is(.order, .result)")) }
-
-fn wait_until(tab: BrowserTab, time: Str) { expect becomes_true(150s, () => clock(tab) == time) }
 
 test "Backspace at 12 seconds puts her back in the stream, and the day goes the same way again" {
   set_time_limit(120s)
@@ -87,12 +82,12 @@ test "an undone flip and walk leave no trace, and Play again gives three uses" {
   wait(1s)
   send_to(tab, 42.0, 7.0)
   wait(1s)
-  expect color_at(tab, 42.0, 7.0).b > 150 and not is_coordinator_at(tab, 12.0, 13.0)
+  expect has_dot_at(tab, 42.0, 7.0) and not is_coordinator_at(tab, 12.0, 13.0)
 
   tab.click(button)
   expect clock(tab) == "8:00 am" and badge_text(tab) == "Beekeeper" and uses_left(tab) == "2"
   wait(1s)
-  expect color_at(tab, 42.0, 7.0).b < 150 and is_coordinator_at(tab, 12.0, 13.0)
+  expect not has_dot_at(tab, 42.0, 7.0) and is_coordinator_at(tab, 12.0, 13.0)
   figures = closing_figures(tab)
   expect tab.has_text(css(".distances"), "made 0 flips")
 
@@ -122,7 +117,7 @@ test "she can go back three times at once, and not again until the day starts ov
 
   // A refused press doesn't take her dot away.
   wait(100ms)
-  expect color_at(tab, 22.0, 8.0).b > 150
+  expect has_dot_at(tab, 22.0, 8.0)
 
   tab.click("Pause")
   tab.click("Start over")
@@ -150,7 +145,7 @@ test "a held Backspace is one use, a held arrow keeps working, and a pause ignor
   expect tab.texts(css("dialog dl"))
     == ["Flip your badge Space Go back five seconds Backspace Pause or resume Esc"]
   tab.press("backspace")
-  expect clock(tab) == "8:45 am" and tab.texts(css(".go-back")) == ["2"]
+  expect clock(tab) == "8:45 am" and uses_left(tab) == "2"
 }
 
 test "the instructions give going back and its limit, and leave the best score in view" {
@@ -220,7 +215,7 @@ fn expect_desk_to_fit(tab: BrowserTab, width: Int) {
 test "a tap goes back late in a large booking, whose closing screen names it" {
   set_time_limit(480s)
   tab = start_on_phone("/#booking=21")
-  for _ in 0..27 { wait(5s) }
+  wait_in_steps(135s)
   wait_until(tab, "7:40 pm")
   tab.tap(button)
   expect clock(tab) == "7:15 pm" and countdown(tab) == ["10", "6 s"]

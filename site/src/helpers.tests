@@ -7,6 +7,18 @@ import ./understudy
 import ./walls { Wall }
 import ./weekend { Weekday }
 
+// The tests spell these out for themselves, so that a slip in the game's own would show.
+pub const honey = TestColor { r: 255, g: 194, b: 51, a: 255 }
+pub const violet = TestColor { r: 185, g: 140, b: 255, a: 255 }
+pub const white = TestColor { r: 255, g: 255, b: 255, a: 255 }
+pub const partition_cream = TestColor { r: 232, g: 220, b: 192, a: 255 }
+pub const records_key = "ballroom-records"
+
+// Three screens have a Mute button.
+pub const opening_mute = `.is-briefing [aria-label="Mute"]`
+pub const desk_mute = `.clock [aria-label="Mute"]`
+pub const dialog_mute = `dialog [aria-label="Mute"]`
+
 // The three days, and then the bookings.
 pub fn all_plans() -> List<Plan> {
   Weekday.all.map(weekday => weekday.plan()) + booking_numbers.map(number => booking(number).plan())
@@ -37,6 +49,22 @@ pub fn start_on_phone(address: Str) -> BrowserTab {
   tab.tap("Open the doors")
   tab
 }
+
+// The test's clock can be a second behind the page's during a long wait, so tests take short ones.
+const longest_step = 5s
+
+pub fn wait_in_steps(time: Duration) {
+  var left = time
+  while left > longest_step {
+    wait(longest_step)
+    left -= longest_step
+  }
+
+  wait(left)
+}
+
+// The browser's record of best scores, as JSON, with these entries.
+pub fn records_json(entries: [Text]) -> Text { `{"by_day":{` + entries.join(",") + `}}` }
 
 // A booking's button on the opening screen, whatever its mark.
 pub fn tile(number: Int) -> Text { css(".bookings label:nth-child({number}) input") }
@@ -76,7 +104,23 @@ pub fn is_coordinator_at(tab: BrowserTab, x: F64, y: F64) -> Bool {
   }))
 }
 
+// The dot at her destination is nearly white, and the floor is dark, even where her badge lights
+// it.
+pub fn has_dot_at(tab: BrowserTab, x: F64, y: F64) -> Bool { color_at(tab, x, y).b > 150 }
+
 pub fn badge_text(tab: BrowserTab) -> Text { tab.texts(css(".name-tag strong")).join("") }
+pub fn uses_left(tab: BrowserTab) -> Text { tab.texts(css(".go-back")).join("") }
+
+pub fn is_muted(tab: BrowserTab, button: Str) -> Bool {
+  tab.attribute(css(button), "aria-pressed") == "true"
+}
+
+// The clock shows five minutes for each second of play.
+pub fn clock(tab: BrowserTab) -> Text { tab.texts(css(".clock time")).join("") }
+
+pub fn wait_until(tab: BrowserTab, time: Str) {
+  expect becomes_true(150s, () => clock(tab) == time)
+}
 
 // Plays Friday's first leg as the instructions say: rides with the beekeepers to the Velvet Stage,
 // and then flips to get through them.
@@ -169,7 +213,7 @@ pub fn wait_for_diagram(tab: BrowserTab) {
   tab.set_frame_rate(4)
   for _ in 0..30 {
     if tab.count(css(".is-closing .choices:not([inert])")) == 1 { return }
-    wait(5s)
+    wait(longest_step)
   }
 
   panic("the day never ended")

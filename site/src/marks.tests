@@ -1,4 +1,5 @@
 import json
+import ./helpers { records_json }
 
 // Each score is a booking's number, the microphones reached and the ticks to spare.
 fn records_of(scores: [(Int, Int, Int)]) -> Records {
@@ -9,7 +10,7 @@ fn records_of(scores: [(Int, Int, Int)]) -> Records {
       spare,
     )) => "\"booking-{number}\":\{\"reached\":{reached},\"spare_ticks\":{spare}}"
   )
-  json.decode<Records>(`{"by_day":{` + entries.join(",") + `}}`)
+  json.decode<Records>(records_json(entries))
 }
 
 test "before any booking is played, none is won and the season begins on 1" {

@@ -1,18 +1,16 @@
 import test_tabs { BrowserTab, becomes_true, css, open_tab, wait }
 import ./helpers {
-  follow_understudy, send_to, sit_out_saturday, sit_out_sunday, start_booking, start_day, tile,
-  wait_for_diagram,
+  follow_understudy, records_json, records_key, send_to, sit_out_saturday, sit_out_sunday,
+  start_booking, start_day, tile, wait_for_diagram, wait_in_steps,
 }
 import ./season { booking }
 
 with test_tabs
 
-const storage_key = "ballroom-records"
-
 test "a worse day leaves the record as it was" {
   set_time_limit(120s)
   tab = start_day()
-  tab.store(:local, storage_key, `{"by_day":{"friday":{"reached":4,"spare_ticks":45}}}`)
+  tab.store(:local, records_key, `{"by_day":{"friday":{"reached":4,"spare_ticks":45}}}`)
 
   // She hides by the west wall, where no magician passes.
   tab.press("space")
@@ -39,7 +37,7 @@ test "a better day replaces its own record, and no other" {
   // Another tab saves these while this one is playing.
   friday = `"friday":{"reached":1,"spare_ticks":45}`
   saturday = `"saturday":{"reached":1,"spare_ticks":960}`
-  tab.store(:local, storage_key, `{"by_day":{` + "{friday},{saturday}" + `}}`)
+  tab.store(:local, records_key, records_json([friday, saturday]))
   wait_for_diagram(tab)
   tab.reload()
   expect all_records(tab) == [
@@ -52,8 +50,8 @@ test "a better day replaces its own record, and no other" {
 test "a score is saved when the last microphone is settled, even if the player leaves at once" {
   set_time_limit(180s)
   tab = sit_out_sunday()
-  for _ in 0..23 { wait(5s) }
-  expect tab.texts(css(".next .order")) == ["10"] and tab.stored(:local, storage_key) is none
+  wait_in_steps(115s)
+  expect tab.texts(css(".next .order")) == ["10"] and tab.stored(:local, records_key) is none
   expect becomes_true(5s, () => tab.count(css(".next")) == 0)
   expect tab.count(css(".diagram")) == 0
   tab.reload()
@@ -73,16 +71,16 @@ test "going back from the last microphone doesn't reopen the day, or change the 
   }
 
   expect becomes_true(10s, () => tab.count(css(".next")) == 0)
-  first_finish = tab.stored(:local, storage_key)
+  first_finish = tab.stored(:local, records_key)
   reached = tab.count(css(".reached"))
   expect first_finish is not none
 
   tab.press("backspace")
-  expect tab.count(css(".next")) == 0 and tab.stored(:local, storage_key) == first_finish
+  expect tab.count(css(".next")) == 0 and tab.stored(:local, records_key) == first_finish
   send_to(tab, 22.0, 24.0)
   wait_for_diagram(tab)
   score = tab.texts(css(".score"))[0]
-  expect score.starts_with("{reached} of 6") and tab.stored(:local, storage_key) == first_finish
+  expect score.starts_with("{reached} of 6") and tab.stored(:local, records_key) == first_finish
   tab.reload()
   expect tab.texts(css(".best")) == ["Your best: {score}"]
 }
@@ -90,7 +88,7 @@ test "going back from the last microphone doesn't reopen the day, or change the 
 test "each booking keeps its own best score, and Friday's stays" {
   set_time_limit(900s)
   tab = open_tab("/")
-  tab.store(:local, storage_key, `{"by_day":{"friday":{"reached":6,"spare_ticks":1230}}}`)
+  tab.store(:local, records_key, `{"by_day":{"friday":{"reached":6,"spare_ticks":1230}}}`)
   start_booking(tab, 1)
   follow_understudy(tab, booking(1).plan(), 6)
   wait_for_diagram(tab)
@@ -120,7 +118,7 @@ test "each booking keeps its own best score, and Friday's stays" {
 
 test "a damaged record counts as none" {
   tab = open_tab("/")
-  tab.store(:local, storage_key, `{"by_day":[`)
+  tab.store(:local, records_key, `{"by_day":[`)
   tab.reload()
   expect tab.texts(css(".best")) == ["Not played yet"]
 }

@@ -1,12 +1,12 @@
-import test_tabs { BrowserTab, TestColor, css, open_blank_tab, open_tab, wait }
-import ./helpers { color_at, details, tile }
+import test_tabs { BrowserTab, css, open_blank_tab, open_tab, wait }
+import ./helpers { color_at, details, partition_cream, records_json, records_key, tile }
 
 with test_tabs
 
-fn open_season(scores: Str = "") -> BrowserTab {
+fn open_season(scores: List<Text> = []) -> BrowserTab {
   tab = open_tab("/")
   tab.set_frame_rate(4)
-  tab.store(:local, "ballroom-records", `{"by_day":{` + scores + `}}`)
+  tab.store(:local, records_key, records_json(scores))
   tab.click("Season")
   tab
 }
@@ -26,10 +26,11 @@ test "on a first visit the season begins on booking 1, and all thirty are unplay
 
 test "the season shows each booking's mark, and begins on the first that isn't won" {
   set_time_limit(120s)
-  tab = open_season(
-    scores: `"booking-1":{"reached":6,"spare_ticks":900},"booking-2":{"reached":6,"spare_ticks":90},`
-      + `"booking-3":{"reached":5,"spare_ticks":900}`
-  )
+  tab = open_season(scores: [
+    `"booking-1":{"reached":6,"spare_ticks":900}`,
+    `"booking-2":{"reached":6,"spare_ticks":90}`,
+    `"booking-3":{"reached":5,"spare_ticks":900}`,
+  ])
   expect [1, 2, 3, 4].map(number => tab.name_of(tile(number)))
     == ["Booking 1, ovation", "Booking 2, won", "Booking 3, played", "Booking 4, unplayed"]
   expect tab.is_checked(tile(3)) and tab.texts(css(".total")) == ["2 of 30 won, 1 ovation"]
@@ -59,13 +60,14 @@ test "the keys choose a booking, and the demonstration plays among its partition
   tab.set_frame_rate(4)
   tab.press_in("Friday", "end")
   wait(500ms)
-  cream = TestColor { r: 232, g: 220, b: 192, a: 255 }
-  expect color_at(tab, 17.0, 13.0) == cream and color_at(tab, 22.0, 16.0) != cream
+  expect color_at(tab, 17.0, 13.0) == partition_cream
+    and color_at(tab, 22.0, 16.0) != partition_cream
 
   tab.press_in(tile(1), "right")
   wait(500ms)
   expect tab.is_checked(tile(2)) and tab.is_focused(tile(2))
-  expect color_at(tab, 17.0, 13.0) != cream and color_at(tab, 22.0, 16.0) == cream
+  expect color_at(tab, 17.0, 13.0) != partition_cream
+    and color_at(tab, 22.0, 16.0) == partition_cream
 
   tab.press("tab")
   tab.press("enter")

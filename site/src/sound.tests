@@ -1,6 +1,9 @@
 import browser
 import test_tabs { BrowserTab, becomes_true, css, open_tab, wait }
-import ./helpers { badge_text, reach_first_microphone, start_day, wait_for_diagram }
+import ./helpers {
+  badge_text, clock, desk_mute, dialog_mute, is_muted, opening_mute, reach_first_microphone,
+  start_day, wait_for_diagram, wait_in_steps,
+}
 import ./speaker { Speaker }
 
 with test_tabs
@@ -23,32 +26,26 @@ test "the game can be muted before the doors are opened" {
   expect tab.attribute("Mute", "aria-pressed") == "true"
 }
 
-const opening_mute = `.is-briefing [aria-label="Mute"]`
-const desk_mute = `.clock [aria-label="Mute"]`
-const dialog_mute = `dialog [aria-label="Mute"]`
-
-fn is_on(tab: BrowserTab, mute: Str) -> Bool { tab.attribute(css(mute), "aria-pressed") == "true" }
-
 test "Mute is one setting, in view before a day starts or resumes, and it does neither" {
   set_time_limit(120s)
   (width, height) = each((1280, 800), (800, 360), (320, 568))
   tab = open_tab("/")
   tab.set_frame_rate(4)
   tab.resize(width, height)
-  expect tab.is_focused("Open the doors") and not is_on(tab, opening_mute)
+  expect tab.is_focused("Open the doors") and not is_muted(tab, opening_mute)
   expect_three_toggles(tab, opening_mute, "Open the doors", width)
 
   tab.click("Open the doors")
-  expect is_on(tab, desk_mute)
+  expect is_muted(tab, desk_mute)
   tab.press("escape")
-  expect tab.is_focused("Resume") and is_on(tab, dialog_mute)
+  expect tab.is_focused("Resume") and is_muted(tab, dialog_mute)
   expect_three_toggles(tab, dialog_mute, "Resume", width)
 
   tab.click("Resume")
-  expect not is_on(tab, desk_mute)
+  expect not is_muted(tab, desk_mute)
   tab.click("Mute")
   tab.reload()
-  expect is_on(tab, opening_mute)
+  expect is_muted(tab, opening_mute)
 }
 
 // Uses Mute by a tap and by each key that presses a button. None may change the phase.
@@ -60,10 +57,10 @@ fn expect_three_toggles(tab: BrowserTab, mute: Str, go_on: Str, width: Int) {
 
   phase = tab.attribute(css("main"), "class")
   for key in [none, some("space"), some("enter")] {
-    was_on = is_on(tab, mute)
+    was_muted = is_muted(tab, mute)
     if key is some(name) { tab.press_in(css(mute), name) } else { tab.tap(css(mute)) }
     wait(250ms)
-    expect is_on(tab, mute) != was_on and tab.attribute(css("main"), "class") == phase
+    expect is_muted(tab, mute) != was_muted and tab.attribute(css("main"), "class") == phase
   }
 }
 
@@ -101,7 +98,7 @@ test "a muted game is silent, until Mute is turned off in the pause dialog"
   expect tab.count(css(".missed")) == 1 and Speaker.heard == []
 
   tab.click("Pause")
-  expect is_on(tab, dialog_mute)
+  expect is_muted(tab, dialog_mute)
   tab.click(css(dialog_mute))
   wait(1s)
   expect tab.is_visible("Resume") and Speaker.heard == []
@@ -125,8 +122,7 @@ test "the countdown beeps with 3, 2 and 1 seconds left, for each talk" with Spea
   tab = start_day()
   tab.press("space")
 
-  // The test's clock can be a second behind the page's during a long wait, so this takes short
-  // ones, each from half a second before a whole second to half a second after.
+  // Each wait is from half a second before a whole second to half a second after.
   var log = List<Text>()
   for second in 0..=31 {
     wait(if second == 0 { 400ms } else { 1s })
@@ -144,8 +140,7 @@ test "going back makes no sound, though it undoes a flip and returns to a miss"
   set_time_limit(120s)
   tab = start_day()
   tab.set_frame_rate(4)
-  for _ in 0..3 { wait(5s) }
-  wait(1500ms)
+  wait_in_steps(16500ms)
   tab.press("space")
   wait(500ms)
   heard = copy Speaker.heard
@@ -157,7 +152,7 @@ test "going back makes no sound, though it undoes a flip and returns to a miss"
   expect Speaker.heard == heard
 
   // The seconds that are played again sound as any others do.
-  for _ in 0..3 { wait(3500ms) }
+  wait_in_steps(10500ms)
   expect Speaker.heard == heard + ["beep"]
   tab.press("backspace")
   wait(5s)
@@ -171,11 +166,11 @@ test "going back stops at a reached microphone, whose verdict stands and doesn't
   tab.set_frame_rate(4)
 
   // A stream brings her to the fifth microphone just before 66 seconds, and this is 68.
-  expect becomes_true(70s, () => tab.texts(css(".clock time")) == ["1:40 pm"])
+  expect becomes_true(70s, () => clock(tab) == "1:40 pm")
   heard = copy Speaker.heard
   expect heard.last() == "fanfare"
   tab.press("backspace")
-  expect tab.texts(css(".clock time")) == ["1:25 pm"]
+  expect clock(tab) == "1:25 pm"
   expect tab.texts(css(".result"))[4..] == ["+6.1 s", "21 s"]
 
   wait_for_diagram(tab)

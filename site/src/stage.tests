@@ -1,6 +1,6 @@
 import test_tabs { BrowserTab, TestColor, css, open_blank_tab, wait }
 import ./day { Day }
-import ./helpers { color_at, send_to, start_day }
+import ./helpers { color_at, honey, send_to, start_day, violet }
 import ./notices { notices_at }
 import ./paint/cards { Card }
 import ./schedule { Convention }
@@ -51,11 +51,8 @@ fn is_in_full_view(today: Day, guest: Int) -> Bool {
 
 // A guest hops up to 14 centimeters as they walk.
 fn has_coat_at(tab: BrowserTab, place: Vector, convention: Convention) -> Bool {
-  [-0.02, 0.04, 0.1].any(hop => {
-    color = color_at(tab, place.x, place.y - hop)
-    (color.r, color.g, color.b)
-      == if convention == :beekeepers { (255, 194, 51) } else { (185, 140, 255) }
-  })
+  coat = if convention == :beekeepers { honey } else { violet }
+  [-0.02, 0.04, 0.1].any(hop => color_at(tab, place.x, place.y - hop) == coat)
 }
 
 // Where a color's ink begins and ends on the Rose Stage's sign.

@@ -1,5 +1,5 @@
 import test_tabs { BrowserTab, TestColor, css, wait }
-import ../helpers { is_coordinator_at, send_to, start_day }
+import ../helpers { honey, is_coordinator_at, send_to, start_day, violet, wait_in_steps }
 
 expect lines_of("To Velvet Stage") == ["To Velvet", "Stage"]
 expect lines_of("To Garden") == ["To Garden"]
@@ -37,13 +37,9 @@ fn is_ink(color: TestColor) -> Bool { color.r < 100 }
 fn cards_shown(tab: BrowserTab) -> List<Text> {
   Venue.all.filter_map(venue => {
     rim = [-2.0, -0.5, 1.0, 2.5].map(x => on_card(tab, venue, x, -1.22))
-    if rim.any(color => color != rim[0]) { return none }
-    color = match (rim[0].r, rim[0].g, rim[0].b) {
-      (255, 194, 51) => "honey"
-      (185, 140, 255) => "violet"
-      else => return none
-    }
+    if rim.any(color => color != rim[0]) or not [honey, violet].has(rim[0]) { return none }
 
+    color = if rim[0] == honey { "honey" } else { "violet" }
     is_solid = is_ink(on_card(tab, venue, -3.22, -0.56))
     has_second_line =
       List.filled_by(10, i => 0.15 * F64(i)).any(x => is_ink(on_card(tab, venue, x, 0.7)))
@@ -76,8 +72,7 @@ test "going back from 12 seconds brings the Garden's notice back, and takes the 
   set_time_limit(120s)
   tab = start_day()
   tab.set_frame_rate(4)
-  for _ in 0..3 { wait(4s) }
-  wait(250ms)
+  wait_in_steps(12250ms)
   (crystal, clover) = ("crystal: violet wand, 1", "clover: honey cell, 1")
   expect cards_shown(tab) == [crystal, clover, "lounge: violet wand, 2"]
   tab.press("backspace")
@@ -123,5 +118,5 @@ test "she shows in front of a notice" with test_tabs {
   send_to(tab, 12.0, 22.2)
   wait(7s)
   expect is_coordinator_at(tab, 12.0, 22.0)
-  expect on_card(tab, :clover, 3.0, -1.22) == TestColor { r: 255, g: 194, b: 51, a: 255 }
+  expect on_card(tab, :clover, 3.0, -1.22) == honey
 }
