@@ -1,19 +1,16 @@
 import ./day { Plan }
-import ./schedule { Activity, Seat }
+import ./helpers { session_of }
+import ./schedule { Seat }
 import ./season { BookingNumber, booking }
 import ./walls { Point, is_clear, is_in_sight }
 import ./weekend { Weekday }
 
-fn session(convention: Convention, start_second: u16, activity: Activity, venue: Venue) -> Session {
-  Session { convention, track: 0, start_second, activity, venue, title: "" }
-}
-
 // The beekeepers come in from the garden as the magicians go out to it, by the same door.
 const swap: List<Session> = [
-  session(:beekeepers, 0, :mingle, :garden),
-  session(:magicians, 0, :mingle, :rose),
-  session(:beekeepers, 16, :talk, :opal),
-  session(:magicians, 16, :line, :garden),
+  session_of(:beekeepers, 0, :mingle, :garden),
+  session_of(:magicians, 0, :mingle, :rose),
+  session_of(:beekeepers, 16, :talk, :opal),
+  session_of(:magicians, 16, :line, :garden),
 ]
 
 const out_of_the_way = Vector(22.0, 23.0)
@@ -54,7 +51,7 @@ test "a partition from wall to wall holds back a whole crowd" {
 
 // One convention crosses the ballroom from corner to corner, and she stands in its way.
 fn in_a_stream_of(convention: Convention) -> Crowd {
-  program = [session(convention, 0, :mingle, :rose), session(convention, 15, :talk, :velvet)]
+  program = [session_of(convention, 0, :mingle, :rose), session_of(convention, 15, :talk, :velvet)]
   Crowd(program, hotel.fixed_walls, middle)
 }
 
@@ -98,7 +95,8 @@ test "a flip turns a current into a gap, and another turns it back" {
 }
 
 test "a standing audience holds up a colleague, and lets a stranger through" {
-  audience = Crowd([session(:beekeepers, 0, :talk, :crystal)], hotel.fixed_walls, Vector(22.0, 5.8))
+  audience =
+    Crowd([session_of(:beekeepers, 0, :talk, :crystal)], hotel.fixed_walls, Vector(22.0, 5.8))
   var colleague = copy audience, stranger = copy audience
   run(edit colleague, 2, showing: :beekeepers, heading: Vector(0.0, -1.0))
   run(edit stranger, 2, showing: :magicians, heading: Vector(0.0, -1.0))

@@ -1,13 +1,15 @@
+import ./helpers { session_of }
+
 const north = Vector(0.0, -1.0)
 
 fn talk(start_second: u16, venue: Venue) -> Session {
-  Session { convention: :magicians, track: 0, start_second, activity: :talk, venue, title: "" }
+  session_of(:magicians, start_second, :talk, venue)
 }
 
 // She starts 3.4 meters, or two seconds' walk, from being in reach of the Crystal Stage's
 // microphone.
 fn day_with(talks: List<Session>) -> Day {
-  opening = Session { ..talk(0, :orchard), activity: :mingle }
+  opening = session_of(:magicians, 0, :mingle, :orchard)
   Day(Plan { program: [opening] + talks, partitions: [], start: Vector(22.0, 6.5) })
 }
 
@@ -74,7 +76,7 @@ test "a later talk's microphone can't be done out of turn" {
 test "the crowd is the same however many flips led to the badge that's showing" (
   flips: List<Bool>,
 ) {
-  program = [Session { ..talk(0, :crystal), activity: :mingle }]
+  program = [session_of(:magicians, 0, :mingle, :crystal)]
   var steady = Day(Plan { program, partitions: [], start: Vector(22.0, 5.0) })
   var fidgety = copy steady
   for is_flipped in flips[..min(flips.size, 10)] {

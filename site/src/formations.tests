@@ -1,14 +1,11 @@
+import ./helpers { session_of }
 import ./hotel { Venue }
 import ./schedule { Activity }
 import ./walls { is_clear }
 
-fn session_at(venue: Venue, activity: Activity) -> Session {
-  Session { convention: :magicians, track: 0, start_second: 0, activity, venue, title: "" }
-}
-
 test "every guest has a spot of their own, in the bay and off the platform" {
   venue = each(Venue.all)
-  session = session_at(venue, each(Activity.all))
+  session = session_of(:magicians, 0, each(Activity.all), venue)
   for seat in 0..track_size {
     place = spot(session, seat, 100)
     expect venue.bay_has(place) and place.distance_to(venue.anchor()) > hotel.platform_radius
@@ -18,7 +15,7 @@ test "every guest has a spot of their own, in the bay and off the platform" {
 }
 
 test "a line moves up a place each second, and its first guest goes to the back" {
-  line = session_at(:foyer, :line)
+  line = session_of(:magicians, 0, :line, :foyer)
 
   // Neighbors lean opposite ways, so these compare guests who are two places apart.
   expect spot(line, 22, 60) == spot(line, 20, 0)

@@ -1,7 +1,8 @@
 import test_tabs { BrowserTab, TestColor, becomes_true, css, open_blank_tab, open_tab, wait }
 import ./day { Day, Plan }
-import ./hotel
+import ./hotel { Venue }
 import ./layouts { Layout }
+import ./schedule { Activity, Convention, Session }
 import ./season { booking, booking_numbers }
 import ./understudy
 import ./walls { Wall }
@@ -18,6 +19,16 @@ pub const records_key = "ballroom-records"
 pub const opening_mute = `.is-briefing [aria-label="Mute"]`
 pub const desk_mute = `.clock [aria-label="Mute"]`
 pub const dialog_mute = `dialog [aria-label="Mute"]`
+
+pub fn session_of(
+  convention: Convention,
+  start_second: u16,
+  activity: Activity,
+  venue: Venue,
+  track: Int = 0,
+) -> Session {
+  Session { convention, track, start_second, activity, venue, title: "" }
+}
 
 // The three days, and then the bookings.
 pub fn all_plans() -> List<Plan> {

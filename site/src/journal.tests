@@ -1,7 +1,7 @@
 import math { tau }
 import ./day { Day, Plan }
+import ./helpers { session_of }
 import ./hotel { Venue }
-import ./schedule { Session }
 import ./weekend { Weekday }
 
 const sample = [
@@ -66,16 +66,7 @@ table Start | place: Vector {
 
 // One track crosses the ballroom, and she starts as a Beekeeper.
 fn crossing_of(convention: Convention, start: Start) -> Day {
-  opening = Session {
-    convention,
-    track: 0,
-    start_second: 0,
-    activity: :mingle,
-    venue: :rose,
-    title: "",
-  }
-
-  program = [opening, Session { ..opening, start_second: 15, activity: :talk, venue: :velvet }]
+  program = [session_of(convention, 0, :mingle, :rose), session_of(convention, 15, :talk, :velvet)]
   Day(Plan { program, partitions: Weekday.friday.plan().partitions, start: start.place })
 }
 

@@ -1,13 +1,11 @@
-fn session(convention: Convention, track: Int, start_second: u16) -> Session {
-  Session { convention, track, start_second, activity: :talk, venue: :rose, title: "A talk" }
-}
+import ./helpers { session_of }
 
 const sample: List<Session> = [
-  session(:beekeepers, 0, 0),
-  session(:magicians, 0, 0),
-  session(:beekeepers, 0, 20),
-  session(:magicians, 0, 30),
-  session(:beekeepers, 1, 40),
+  session_of(:beekeepers, 0, :talk, :rose),
+  session_of(:magicians, 0, :talk, :rose),
+  session_of(:beekeepers, 20, :talk, :rose),
+  session_of(:magicians, 30, :talk, :rose),
+  session_of(:beekeepers, 40, :talk, :rose, track: 1),
 ]
 
 test "guests leave for their next session one by one, starting 15 seconds before it" {
