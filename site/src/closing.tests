@@ -2,7 +2,7 @@ import test_tabs { BrowserTab, TestColor, becomes_true, css, open_tab, wait }
 import ./digits { digits_at }
 import ./helpers {
   badge_text, color_at, follow_understudy, honey, sit_out_saturday, sit_out_sunday, start_booking,
-  start_day, tile, violet, wait_for_diagram, white, win_friday,
+  start_day, start_on_phone, tile, violet, wait_for_diagram, wait_in_steps, white, win_friday,
 }
 import ./picture { saved_picture }
 import ./season { booking }
@@ -119,6 +119,14 @@ test "a won booking names its picture, and leads on to the next" {
   expect tab.downloads().map(file => file.name) == ["ballroom-booking-10.png"]
   tab.click("On to booking 11")
   expect tab.is_checked(tile(11)) and tab.texts(css(".facts")) == ["400 guests, 8 microphones"]
+}
+
+test "a booking's closing screen names it" {
+  set_time_limit(480s)
+  tab = start_on_phone("/#booking=21")
+  wait_in_steps(20s)
+  wait_for_diagram(tab)
+  expect tab.texts(css("hgroup > :first-child")) == ["Booking 21"]
 }
 
 test "winning the last booking leads back to the season" {

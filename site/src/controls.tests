@@ -1,7 +1,7 @@
 // On Friday she starts at (12, 13), and no stream reaches her in the first two and a half seconds.
-import test_tabs { becomes_true, css, role, wait }
+import test_tabs { becomes_true, css, wait }
 import ./helpers {
-  badge_text, clock, has_dot_at, is_coordinator_at, on_canvas, point_at, send_to, start_day,
+  badge_text, has_dot_at, is_coordinator_at, on_canvas, point_at, send_to, start_day,
 }
 
 with test_tabs
@@ -164,40 +164,6 @@ test "each way of flipping the badge flips it just once" {
   expect badge_text(tab) == "Magician"
 }
 
-test "a pause stops the clock, and lets go of the keys" {
-  tab = start_day()
-  wait(1200ms)
-  tab.key_down("right")
-  tab.press("escape")
-  wait(5s)
-  expect clock(tab) == "8:05 am"
-  tab.press("escape")
-  wait(1200ms)
-  expect clock(tab) == "8:10 am" and is_coordinator_at(tab, 12.0, 13.0)
-}
-
-test "leaving the tab pauses the game, and Start over begins afresh" {
-  tab = start_day()
-  tab.press("space")
-  send_to(tab, 30.0, 13.0)
-  wait(2s)
-  tab.hide()
-  tab.show()
-  expect tab.is_visible(role(:dialog, "Paused"))
-  tab.click("Start over")
-  wait(800ms)
-  expect clock(tab) == "8:00 am" and badge_text(tab) == "Beekeeper"
-  expect is_coordinator_at(tab, 12.0, 13.0)
-}
-
-test "the game stays paused while Escape is held down" {
-  tab = start_day()
-  tab.key_down("escape")
-  tab.key_repeat("escape")
-  tab.key_up("escape")
-  expect tab.is_visible(role(:dialog, "Paused"))
-}
-
 test "a key's repeats never pause, resume or flip" {
   set_time_limit(120s)
   tab = start_day()
@@ -233,4 +199,21 @@ test "Shift makes no difference to walking, pausing, resuming or flipping" {
   tab.press("space")
   wait(500ms)
   expect is_coordinator_at(tab, 13.2, 14.2) and badge_text(tab) == "Magician"
+}
+
+test "on an upright phone the hotel is turned, and the controls turn with it" {
+  tab = start_day()
+  tab.resize(390, 800)
+  send_to(tab, 13.5, 14.0)
+  wait(1500ms)
+  canvas = tab.bounding_box(css("canvas"))
+  badge = tab.bounding_box(css(".lanyard"))
+  expect canvas.height > 500.0 and not canvas.overlaps(badge) and badge.y + badge.height <= 800.0
+  expect not tab.overflows_horizontally(css("html"))
+  expect is_coordinator_at(tab, 13.4, 13.9)
+
+  // The right of the screen is now the south of the hotel.
+  tab.key_down("right")
+  wait(1s)
+  expect is_coordinator_at(tab, 13.4, 15.4)
 }

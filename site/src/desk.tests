@@ -1,7 +1,8 @@
 import test_tabs { BrowserTab, becomes_true, css, wait }
 import ./digits { digits_at }
 import ./helpers {
-  clock, color_at, honey, reach_first_microphone, send_to, start_day, violet, white,
+  clock, color_at, honey, reach_first_microphone, send_to, start_day, start_on_phone, violet,
+  wait_in_steps, wait_until, white,
 }
 import ./vector { Vector }
 
@@ -114,4 +115,33 @@ test "the coach says when she's riding, and when the audience has her" {
   expect becomes_true(14s, () => tab.has_text(css(".coach"), "small talk"))
   tab.press("space")
   expect tab.has_text(css(".coach"), "On foot")
+}
+
+fn expect_desk_to_fit(tab: BrowserTab, width: Int) {
+  expect not tab.overflows_horizontally(css("html, .clock, .clock h1, .head-count"))
+  boxes = tab.bounding_boxes(css(".clock > *, .head-count dt"))
+  expect boxes.size == 7
+  for i, box in boxes {
+    expect 0.0 <= box.x <= F64(width) - box.width and not boxes[..i].any(it => it.overlaps(box))
+  }
+}
+
+test "late in a large booking, a phone's desk still fits, and a tap goes back" {
+  set_time_limit(480s)
+  tab = start_on_phone("/#booking=21")
+  wait_in_steps(135s)
+  wait_until(tab, "7:40 pm")
+  tab.tap("Go back five seconds")
+  expect clock(tab) == "7:15 pm" and tab.texts(css(".next :is(.order, .result)")) == ["10", "6 s"]
+  expect_desk_to_fit(tab, 390)
+}
+
+test "buttons that are sized for a finger fit beside the heading, in each layout" {
+  set_time_limit(120s)
+  tab = start_on_phone("/#booking=30")
+  for (width, height) in [(320, 568), (360, 740), (375, 667), (800, 360), (1280, 800)] {
+    tab.resize(width, height)
+    expect_desk_to_fit(tab, width)
+    expect tab.bounding_box("Go back five seconds").width >= 44.0
+  }
 }

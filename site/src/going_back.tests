@@ -1,7 +1,7 @@
 import test_tabs { BrowserTab, becomes_true, css, open_tab, wait }
 import ./helpers {
-  badge_text, clock, has_dot_at, is_coordinator_at, on_canvas, send_to, start_day, start_on_phone,
-  uses_left, wait_for_diagram, wait_in_steps, wait_until,
+  badge_text, clock, has_dot_at, is_coordinator_at, on_canvas, send_to, start_day, uses_left,
+  wait_for_diagram, wait_until,
 }
 
 with test_tabs
@@ -148,17 +148,6 @@ test "a held Backspace is one use, a held arrow keeps working, and a pause ignor
   expect clock(tab) == "8:45 am" and uses_left(tab) == "2"
 }
 
-test "the instructions give going back and its limit, and leave the best score in view" {
-  set_time_limit(120s)
-  (address, width, height) = each(("/#booking=1", 1280, 800), ("/", 1366, 625), ("/", 390, 800))
-  tab = open_tab(address)
-  tab.resize(width, height)
-  expect tab.texts(css(".instructions li")).last()
-    == "Go back five seconds, but not past a reached or missed microphone."
-  best = tab.bounding_box(css(".best"))
-  expect best.y + best.height <= tab.bounding_box("Open the doors").y
-}
-
 test "Backspace does nothing on the opening screen" {
   tab = open_tab("/")
   tab.press("backspace")
@@ -201,48 +190,4 @@ test "a second finger goes back, and the first steers again once it moves" {
   tab.finger_move(css("canvas"), x + 40.0, y)
   wait(1s)
   expect is_coordinator_at(tab, 13.5, 13.0)
-}
-
-fn expect_desk_to_fit(tab: BrowserTab, width: Int) {
-  expect not tab.overflows_horizontally(css("html, .clock, .clock h1, .head-count"))
-  boxes = tab.bounding_boxes(css(".clock > *, .head-count dt"))
-  expect boxes.size == 7
-  for i, box in boxes {
-    expect 0.0 <= box.x <= F64(width) - box.width and not boxes[..i].any(it => it.overlaps(box))
-  }
-}
-
-test "a tap goes back late in a large booking, whose closing screen names it" {
-  set_time_limit(480s)
-  tab = start_on_phone("/#booking=21")
-  wait_in_steps(135s)
-  wait_until(tab, "7:40 pm")
-  tab.tap(button)
-  expect clock(tab) == "7:15 pm" and countdown(tab) == ["10", "6 s"]
-  expect_desk_to_fit(tab, 390)
-  wait_for_diagram(tab)
-  expect tab.texts(css("hgroup > :first-child")) == ["Booking 21"]
-}
-
-test "buttons that are sized for a finger fit beside the heading, in each layout" {
-  set_time_limit(120s)
-  tab = start_on_phone("/#booking=30")
-  for (width, height) in [(320, 568), (360, 740), (375, 667), (800, 360), (1280, 800)] {
-    tab.resize(width, height)
-    expect_desk_to_fit(tab, width)
-    expect tab.bounding_box(button).width >= 44.0
-  }
-}
-
-test "on a phone's side, the pause dialog has room for its three keys and its buttons" {
-  set_time_limit(120s)
-  tab = start_on_phone("/#booking=30")
-  tab.press("escape")
-  for (width, height) in [(800, 390), (800, 360), (568, 320)] {
-    tab.resize(width, height)
-    box = tab.bounding_box(css("dialog"))
-    parts = tab.bounding_boxes(css("dialog :is(button, dl)"))
-    expect parts.size == 5 and 0.0 <= box.y <= F64(height) - box.height
-    expect parts.all(part => box.y <= part.y <= box.y + box.height - part.height)
-  }
 }

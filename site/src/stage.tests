@@ -1,4 +1,4 @@
-import test_tabs { BrowserTab, TestColor, css, open_blank_tab, wait }
+import test_tabs { BrowserTab, TestColor, css, open_blank_tab, open_tab, wait }
 import ./day { Day }
 import ./helpers { color_at, honey, send_to, start_day, violet }
 import ./notices { notices_at }
@@ -86,4 +86,30 @@ test "a sign keeps its venue's name beside the talk's title, even when she's hel
   wait(5s)
   expect tab.has_text(css(".coach"), "small talk")
   expect letters.map(x => color_at(tab, x, 0.5)) == before
+}
+
+test "the demonstration stands still for someone who has asked for less motion" {
+  is_reduced = each(true, false)
+  tab = open_tab("/")
+  tab.set_reduced_motion(is_reduced)
+  tab.set_frame_rate(10)
+  wait(200ms)
+  before = across_first_stream(tab)
+  wait(1s)
+  expect (across_first_stream(tab) == before) == is_reduced
+}
+
+fn across_first_stream(tab: BrowserTab) -> List<TestColor> {
+  List.filled_by(8, i => color_at(tab, 10.0, 9.2 + 0.25 * F64(i)))
+}
+
+test "a stream glows only while she's showing its badge" {
+  tab = start_day()
+  send_to(tab, 12.0, 16.0)
+  wait(6s)
+  glowing = across_first_stream(tab).map(color => color.r).min()
+  tab.press("space")
+  wait(200ms)
+  plain = across_first_stream(tab).map(color => color.r).min()
+  expect (glowing else 0) > 55 and (plain else 255) < 35
 }
