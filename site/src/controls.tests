@@ -1,7 +1,7 @@
 // On Friday she starts at (12, 13), and no stream reaches her in the first two and a half seconds.
-import test_tabs { becomes_true, css, wait }
+import test_tabs { becomes_true, css, open_tab, wait }
 import ./helpers {
-  badge_text, has_dot_at, is_coordinator_at, on_canvas, point_at, send_to, start_day,
+  badge_text, has_dot_at, is_coordinator_at, on_canvas, point_at, send_to, start_day, uses_left,
 }
 
 with test_tabs
@@ -35,6 +35,47 @@ test "she walks to where the player pressed, and ignores a pointer that only pas
   point_at(tab, 3.0, 3.0)
   wait(2s)
   expect is_coordinator_at(tab, 13.5, 14.0)
+}
+
+test "a walking key takes over from a press, which she doesn't go back to" {
+  tab = start_day()
+  send_to(tab, 30.0, 13.0)
+  wait(1s)
+  expect has_dot_at(tab, 30.0, 13.0)
+  tab.key_down("down")
+  wait(1s)
+  tab.key_up("down")
+  wait(1s)
+  expect not has_dot_at(tab, 30.0, 13.0) and is_coordinator_at(tab, 13.7, 14.7)
+}
+
+test "an arrow with Ctrl, Alt or Meta doesn't walk her" {
+  set_time_limit(120s)
+  tab = start_day()
+  tab.key_down(each("ctrl", "alt", "meta"))
+  tab.key_down("down")
+  wait(1s)
+  expect is_coordinator_at(tab, 12.0, 13.0)
+}
+
+test "the opening screen's floor takes no press and no right-click" {
+  tab = open_tab("/")
+  tab.set_frame_rate(10)
+  send_to(tab, 40.0, 13.0)
+  wait(200ms)
+  expect not has_dot_at(tab, 40.0, 13.0)
+  tab.right_click(css("canvas"))
+  tab.click("Open the doors")
+  wait(1s)
+  expect badge_text(tab) == "Beekeeper" and is_coordinator_at(tab, 12.0, 13.0)
+}
+
+test "a right-click does nothing to the badge or the back arrow" {
+  tab = start_day()
+  wait(1s)
+  tab.right_click(css(".lanyard"))
+  tab.right_click("Go back five seconds")
+  expect badge_text(tab) == "Beekeeper" and uses_left(tab) == "3"
 }
 
 test "a press behind Saturday's partition takes her round its end, also on an upright phone" {

@@ -145,3 +145,13 @@ test "buttons that are sized for a finger fit beside the heading, in each layout
     expect tab.bounding_box("Go back five seconds").width >= 44.0
   }
 }
+
+test "the coach says to flip when she's carried the wrong way, and when she's held up" {
+  set_time_limit(120s)
+  tab = start_day()
+  tab.set_frame_rate(4)
+  wait_in_steps(41s)
+  expect tab.texts(css(".coach")) == ["Wrong way! Flip to get out."]
+  wait_in_steps(9s)
+  expect tab.texts(css(".coach")) == ["Stuck in small talk. Flip to slip through."]
+}

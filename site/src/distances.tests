@@ -26,6 +26,15 @@ test "on a day when nothing is touched, she rides all the way" {
   }
 }
 
+test "two opposite keys steer her nowhere, so she rides all the way" {
+  set_time_limit(240s)
+  tab = start_day()
+  for key in ["left", "right"] { tab.key_down(key) }
+  wait_for_diagram(tab)
+  expect tab.texts(css(".score")) == ["1 of 6 microphones, 6.1 s to spare"]
+  expect figures(tab) == ["86 m", "0 m", "0 flips"]
+}
+
 test "with no colleague near, twenty short taps of a key are all walked" {
   set_time_limit(240s)
   tab = start_day()

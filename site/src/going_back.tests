@@ -69,6 +69,23 @@ test "going back from the last microphone keeps it, so the saved score is the cl
   expect tab.texts(css(".best")) == ["Your best: {score}"]
 }
 
+test "going back after the last microphone begins the day's last two seconds again" {
+  set_time_limit(240s)
+  tab = start_day()
+  wait(900ms)
+  tab.press("space")
+  tab.set_frame_rate(4)
+  expect becomes_true(90s, () => tab.count(css(".missed")) == 6)
+  wait(1500ms)
+  tab.press("backspace")
+  expect clock(tab) == "3:10 pm"
+  wait(1500ms)
+  expect tab.count(css(".is-playing")) == 1
+  wait(1s)
+  expect tab.texts(css("hgroup")) == ["A very quiet day 0 of 6 microphones"]
+  expect tab.has_text(css(".distances"), "you rode 14 m, walked 0 m and made 1 flip.")
+}
+
 fn closing_figures(tab: BrowserTab) -> List<Text> {
   wait_for_diagram(tab)
   tab.texts(css(".score, .result, .distances"))
