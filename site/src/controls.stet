@@ -1,19 +1,10 @@
-// Which way the player is asking the coordinator to walk.
+// Which way the player is asking the coordinator to walk. `keys` and `stage` say what's held, and
+// `game` asks at each tick. They give directions and places in meters across and down the screen.
 import ./course { Course }
-import ./hotel
 import ./vector { Vector }
 import ./walls { Point, Wall }
 
-// Keys go by their place on the keyboard, so WASD works on any layout and with Caps Lock on.
-table direction_of(code: Str) -> Vector? {
-  "ArrowLeft" or "KeyA"  => Vector(-1.0, 0.0)
-  "ArrowRight" or "KeyD" => Vector(1.0, 0.0)
-  "ArrowUp" or "KeyW"    => Vector(0.0, -1.0)
-  "ArrowDown" or "KeyS"  => Vector(0.0, 1.0)
-  else                   => none
-}
-
-var held_keys = Set<Text>()
+var held_keys = Map<Text, Vector>()
 var held_pointers = Set<Int>()
 var is_turned = false
 var course: Course? = none
@@ -27,33 +18,29 @@ fn in_hotel(on_screen: Vector) -> Vector {
   if @is_turned { on_screen.swapped() } else { on_screen }
 }
 
-pub fn press_key(event: KeyEvent) {
-  if direction_of(event.code) is none or event.ctrl or event.meta or event.alt { return }
-  event.prevent_default()
-  @held_keys.add(event.code)
+pub fn hold_key(code: Str, direction: Vector) {
+  @held_keys[code] = direction
   @course = none
 }
 
-pub fn release_key(event: KeyEvent) { @held_keys.swap_remove(event.code) }
+pub fn release_key(code: Str) { _ = @held_keys.swap_remove(code) }
 
-pub fn press_pointer(event: PointerEvent, walls: [Wall]) {
-  if event.button != 0 { return }
-  @held_pointers.add(event.id)
-  move_pointer(event, walls)
+pub fn hold_pointer(id: Int, place: Vector, walls: [Wall]) {
+  @held_pointers.add(id)
+  drag_pointer(id, place, walls)
 }
 
-pub fn move_pointer(event: PointerEvent, walls: [Wall]) {
-  if not @held_pointers.has(event.id) { return }
-  pressed = in_hotel(Vector(event.x, event.y)) * (hotel.width / max(event.width, event.height))
-  @course = Course(walls, pressed.to_point())
+// A pointer that isn't held is only passing over.
+pub fn drag_pointer(id: Int, place: Vector, walls: [Wall]) {
+  if @held_pointers.has(id) { @course = Course(walls, in_hotel(place).to_point()) }
 }
 
-pub fn release_pointer(event: PointerEvent) { @held_pointers.swap_remove(event.id) }
+pub fn release_pointer(id: Int) { @held_pointers.swap_remove(id) }
 
 pub fn forget_destination() { @course = none }
 
 pub fn release_all() {
-  @held_keys = Set<Text>()
+  @held_keys = Map<Text, Vector>()
   @held_pointers = Set<Int>()
   @course = none
 }
@@ -67,9 +54,6 @@ pub fn steer_from(place: Point) -> Vector {
   }
 
   var heading = Vector {}
-  for code in @held_keys {
-    if direction_of(code) is some(direction) { heading += direction }
-  }
-
+  for _, direction in @held_keys { heading += direction }
   in_hotel(heading).with_length(1.0)
 }

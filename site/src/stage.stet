@@ -1,9 +1,12 @@
-// The canvas that the game is played on.
+// The canvas that the game is played on, and what a press on it does. The right mouse button flips
+// the badge. A finger or the left button steers, by way of `controls`.
 import browser
 import ./controls
 import ./game
+import ./hotel
 import ./paint/ballroom { Painter }
 import ./paint/brush { sharpen }
+import ./vector { Vector }
 
 const left_button = 0
 const right_button = 2
@@ -19,19 +22,22 @@ fn keep_painting(canvas: HTMLCanvasElement) {
   }
 }
 
-fn press_pointer(event: PointerEvent) {
-  if game.phase == :playing { controls.press_pointer(event, game.walls) }
+// What a finger or the left button has done.
+type Gesture = press | drag | release
+
+fn steer(gesture: Gesture, event: PointerEvent) {
+  place = Vector(event.x, event.y) * (hotel.width / max(event.width, event.height))
+  match gesture {
+    :press => if game.phase == :playing { controls.hold_pointer(event.id, place, game.walls) }
+    :drag => controls.drag_pointer(event.id, place, game.walls)
+    :release => controls.release_pointer(event.id)
+  }
 }
 
-// While one button is down, another's press or release comes as a move that names it.
-fn move_pointer(event: PointerEvent) {
-  if event.button != left_button {
-    controls.move_pointer(event, game.walls)
-  } else if is_left_down(event) {
-    press_pointer(event)
-  } else {
-    controls.release_pointer(event)
-  }
+// While one mouse button is down, a browser reports another's press or release as a move that names
+// that button.
+fn gesture_of(move: PointerEvent) -> Gesture {
+  if move.button != left_button { :drag } else if is_left_down(move) { :press } else { :release }
 }
 
 fn is_left_down(event: PointerEvent) -> Bool {
@@ -45,9 +51,9 @@ pub view Stage() {
     role="img"
     aria-label="The ballroom"
     on.mount={await keep_painting(element)}
-    on.pointerdown={press_pointer(event)}
-    on.pointermove={move_pointer(event)}
-    on.pointerup={controls.release_pointer(event)}
+    on.pointerdown={if event.button == left_button { steer(:press, event) }}
+    on.pointermove={steer(gesture_of(event), event)}
+    on.pointerup={steer(:release, event)}
     on.pointercancel={controls.release_all()}
     on.mousedown={if event.button == right_button { game.flip_badge() }}
     on.contextmenu={event.prevent_default()}
