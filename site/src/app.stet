@@ -1,24 +1,19 @@
 import widgets/dialog
 import widgets/shortcuts
 import ./briefing { Briefing }
+import ./buttons { MuteButton, TapButton, ignore_lift_in_pause }
 import ./closing { Diagram, Summary }
 import ./desk { Desk }
 import ./game
 import ./keys
-import ./sound { MuteButton }
+import ./sound
 import ./speaker { BrowserSpeaker, Speaker }
 import ./stage { Stage }
-import ./tap_button { TapButton }
 
 with Speaker = BrowserSpeaker {}
 
 // Every sound goes through the one function that heeds Mute.
 claim never uses Speaker except [sound.play]
-
-// A finger that was down before a pause would click whatever the dialog has put under it.
-fn lift_finger(event: BasicEvent) {
-  if game.phase == :paused { event.prevent_default() }
-}
 
 view Page() {
   <main
@@ -26,7 +21,7 @@ view Page() {
     on.keydown={keys.press(event)}
     on.keyup={keys.release(event)}
   >
-    <div class="panel" on.touchend={lift_finger(event)}>
+    <div class="panel" on.touchend={ignore_lift_in_pause(event)}>
       match game.phase {
         :briefing => <Briefing/>
         :playing | :paused => <Desk/>
@@ -36,7 +31,7 @@ view Page() {
     if game.phase == :closing {
       <Diagram/>
     } else {
-      <div class="stage" on.touchend={lift_finger(event)}><Stage/></div>
+      <div class="stage" on.touchend={ignore_lift_in_pause(event)}><Stage/></div>
     }
     if game.phase == :paused { <PauseDialog/> }
   </main>

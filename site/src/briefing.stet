@@ -2,12 +2,12 @@
 import icons { Icon }
 import widgets/shortcuts { KeyCaps }
 import widgets/tabs
+import ./buttons { MuteButton }
 import ./game
 import ./marks { first_unwon }
 import ./records
 import ./season { booking }
 import ./season_picker { SeasonPicker }
-import ./sound { MuteButton }
 import ./weekend { Weekday }
 
 pub view Briefing() {

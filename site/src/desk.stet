@@ -1,11 +1,10 @@
 // The panel beside the ballroom during play.
 import icons { Icon }
 import ./badge { Footing }
+import ./buttons { MuteButton, PressButton, TapButton }
 import ./game
 import ./run_sheet { RunSheet }
 import ./schedule { Convention, time_of_day }
-import ./sound { MuteButton }
-import ./tap_button { TapButton }
 
 pub view Desk() {
   live clock = time_of_day(game.scene.day.crowd.tick)
@@ -24,20 +23,18 @@ pub view Desk() {
   <HeadCount/>
 }
 
-// Like the badge, it acts as soon as it's pressed, so that a second finger can use it. An Enter
-// that's held down would click it again and again.
+// An Enter that's held down would click it again and again.
 view GoBackButton() {
-  <button
+  <PressButton
     class="icon ghost go-back"
     aria-label="Go back five seconds"
     aria-description="{game.rewinds_left} left"
     disabled={game.rewinds_left == 0}
-    on.pointerdown={if event.button == 0 { game.go_back() }}
-    on.click={if event.click_count == 0 { game.go_back() }}
+    on.press={game.go_back()}
     on.keydown={if event.repeat and event.key == "Enter" { event.prevent_default() }}
   >
     <Icon name={icons.undo_2}/><span>"{game.rewinds_left}"</span>
-  </button>
+  </PressButton>
 }
 
 view Coach() {
@@ -65,15 +62,12 @@ view HeadCount() {
   </dl>
 }
 
-// It flips as soon as it's pressed, since a second finger makes no click while the first is
-// steering. A click with no count comes from the keyboard or a screen reader.
 view BadgeButton() {
-  <button
+  <PressButton
     class="plain lanyard {game.showing.name}"
     aria-label="Flip your badge, which says {game.showing.member}"
     autofocus
-    on.pointerdown={if event.button == 0 { game.flip_badge() }}
-    on.click={if event.click_count == 0 { game.flip_badge() }}
+    on.press={game.flip_badge()}
   >
     <span class="name-tag" key={game.showing}>
       <Emblem convention={game.showing}/>
@@ -81,7 +75,7 @@ view BadgeButton() {
       <strong>{game.showing.member}</strong>
       <small>"Space or tap to flip"</small>
     </span>
-  </button>
+  </PressButton>
 }
 
 view Emblem(convention: Convention) {

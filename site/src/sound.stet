@@ -1,24 +1,13 @@
 // A few synthesized sounds, so that the player can keep their eyes on the crowd.
 import browser
-import icons { Icon }
 import storage
 import ./day { Outcome }
 import ./schedule { Convention }
 import ./speaker { Speaker }
-import ./tap_button { TapButton }
 
-live is_muted = storage.slot("ballroom-muted", false)
+pub live is_muted = storage.slot("ballroom-muted", false)
 
-pub view MuteButton() {
-  <TapButton
-    class="icon ghost"
-    aria-label="Mute"
-    aria-pressed={@is_muted.value}
-    on.press={@is_muted.set(not @is_muted.value)}
-  >
-    <Icon name={if @is_muted.value { icons.volume_x } else { icons.volume_2 }}/>
-  </TapButton>
-}
+pub fn toggle_mute() { @is_muted.set(not @is_muted.value) }
 
 // One side of the badge buzzes, and the other sparkles.
 pub fn flip(showing: Convention) {

@@ -1,15 +1,13 @@
 // The canvas that the game is played on, and what a press on it does. The right mouse button flips
 // the badge. A finger or the left button steers, by way of `controls`.
 import browser
+import ./buttons { left_button, right_button }
 import ./controls
 import ./game
 import ./hotel
 import ./paint/ballroom { Painter }
 import ./paint/brush { sharpen }
 import ./vector { Vector }
-
-const left_button = 0
-const right_button = 2
 
 fn keep_painting(canvas: HTMLCanvasElement) {
   _ = sharpen(canvas)
