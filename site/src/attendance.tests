@@ -17,7 +17,7 @@ const doorways = [Vector(7.0, 9.25), Vector(7.0, 16.75), Vector(37.0, 9.25), Vec
 test "guests still attend when a stranger stands in a doorway all day" {
   set_time_limit(300s)
   post = each(doorways)
-  plan = Plan { ..each(Weekday.all).plan(), start: post }
+  plan = Plan { ..each(Weekday.all).listing.plan(), start: post }
   expect_full_attendance(plan, (edit today) => obstruct(edit today, nearest_guest(today), post))
 }
 
@@ -32,13 +32,13 @@ test "guests still attend a booking when a stranger stands in one of its doorway
 test "guests still attend when a stranger has them in a corner" {
   set_time_limit(120s)
   post = each(Vector(8.4, 23.6), Vector(25.6, 2.4), Vector(25.2, 3.4), Vector(39.0, 22.4))
-  plan = Plan { ..Weekday.friday.plan(), start: post }
+  plan = Plan { ..Weekday.friday.listing.plan(), start: post }
   expect_full_attendance(plan, (edit today) => obstruct(edit today, nearest_guest(today), post))
 }
 
 test "a guest still attends when a stranger keeps stepping in front of them" {
   set_time_limit(120s)
-  expect_full_attendance(each(Weekday.all).plan(), (edit today) => {
+  expect_full_attendance(each(Weekday.all).listing.plan(), (edit today) => {
     place = today.crowd.place_of(0)
     venue = today.crowd.program[today.crowd.guests[0].session].venue
     obstruct(edit today, 0, place + today.crowd.wayfinder.heading(place, venue) * 0.9)
@@ -47,10 +47,13 @@ test "a guest still attends when a stranger keeps stepping in front of them" {
 
 test "guests still attend when she flips three times a second in a doorway" {
   set_time_limit(120s)
-  expect_full_attendance(Plan { ..each(Weekday.all).plan(), start: doorways[0] }, (edit today) => {
-    if today.crowd.tick % 10 == 0 { today.flip_badge() }
-    head_for(edit today, doorways[0])
-  })
+  expect_full_attendance(
+    Plan { ..each(Weekday.all).listing.plan(), start: doorways[0] },
+    (edit today) => {
+      if today.crowd.tick % 10 == 0 { today.flip_badge() }
+      head_for(edit today, doorways[0])
+    },
+  )
 }
 
 test "guests still attend when she plays to win" {

@@ -6,7 +6,6 @@ import ./buttons { MuteButton }
 import ./game
 import ./marks { first_unwon }
 import ./records
-import ./season { booking }
 import ./season_picker { SeasonPicker }
 import ./weekend { Weekday }
 
@@ -76,26 +75,18 @@ view DayPicker() {
       view label(choice) { {choice?.label else "Season"} }
     </tabs.Tabs>
     <tabs.Panel id="days">
-      match game.occasion {
-        :day(weekday) => <Details name={weekday.motto} hint={weekday.hint()}/>
-        :booking(number) => {
-          <SeasonPicker chosen={number}/>
-          <Details
-            name={booking(number).name}
-            hint="Booking {number}. Par is {booking(number).par_seconds} s to spare."
-          />
-        }
-      }
+      if game.occasion is :booking(number) { <SeasonPicker chosen={number}/> }
+      <Details/>
     </tabs.Panel>
   </div>
 }
 
-view Details(name: Str, hint: Str) {
+view Details() {
   live guests = game.scene.day.crowd.guests.size
 
-  <h2>{name}</h2>
+  <h2>{game.occasion.listing().name}</h2>
   <p class="facts">"{@guests} guests, {game.talks.size} microphones"</p>
-  <p class="muted">{hint}</p>
+  <p class="muted">{game.occasion.hint()}</p>
   <p class="best">
     match records.book.best(game.occasion) {
       some(best) => "Your best: {best.describe(game.talks.size)}"

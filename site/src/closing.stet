@@ -13,7 +13,8 @@ import ./schedule { time_of_day }
 // buttons, which may appear under a finger, wait a moment.
 pub view Summary() {
   var is_new = true
-  live review = game.score.review(game.talks.size, game.occasion.par_seconds())
+  live par_seconds = game.occasion.listing().par_seconds
+  live review = game.score.review(game.talks.size, @par_seconds)
 
   task settle {
     await sleep(1s)
@@ -27,9 +28,7 @@ pub view Summary() {
   </hgroup>
   <RunSheet/>
   if @review != :ovation {
-    <p class="par">
-      "For an ovation, reach them all with {game.occasion.par_seconds()} s to spare in total."
-    </p>
+    <p class="par">"For an ovation, reach them all with {@par_seconds} s to spare in total."</p>
   }
   <div class="choices" inert={@is_new}>
     if @review.is_win and game.occasion.next() is some(next) {

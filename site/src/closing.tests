@@ -101,7 +101,7 @@ fn choices(tab: BrowserTab) -> List<Text> { tab.texts(css(".choices button")) }
 test "winning Sunday leads on to booking 1" {
   set_time_limit(600s)
   tab = start_day(label: "Sunday")
-  follow_understudy(tab, Weekday.sunday.plan(), 10)
+  follow_understudy(tab, Weekday.sunday.listing.plan(), 10)
   wait_for_diagram(tab)
   expect choices(tab) == ["On to booking 1", "Play again"]
   tab.click("On to booking 1")

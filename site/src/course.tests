@@ -2,12 +2,14 @@ import random
 import ./crowd { Crowd }
 import ./helpers { all_floors }
 import ./hotel
-import ./layouts { Layout }
 import ./schedule { ticks_per_second }
+import ./season { BookingNumber, booking }
 import ./walls { is_clear }
 import ./weekend { Weekday }
 
-fn walls_on(weekday: Weekday) -> List<Wall> { hotel.fixed_walls + weekday.plan().partitions }
+fn walls_on(weekday: Weekday) -> List<Wall> {
+  hotel.fixed_walls + weekday.listing.plan().partitions
+}
 
 fn empty_hotel(weekday: Weekday, start: Vector) -> Crowd { Crowd([], walls_on(weekday), start) }
 
@@ -37,7 +39,7 @@ fn seconds_to(places: [Vector], goal: Vector) -> F64 {
 }
 
 test "on Saturday she goes north of the partition, through the crowd" {
-  plan = Weekday.saturday.plan()
+  plan = Weekday.saturday.listing.plan()
   goal = Vector(22.0, 15.0)
   places = walk_after_press(Crowd(plan.program, walls_on(:saturday), plan.start), goal)
   expect seconds_to(places, goal) <= 11.0
@@ -77,7 +79,7 @@ test "a press on a partition, on a sign or off the canvas takes her to the neare
 }
 
 test "when a stream has carried her off, she goes on from where she is" {
-  plan = Weekday.friday.plan()
+  plan = Weekday.friday.listing.plan()
 
   // The beekeepers pour out of the garden by the doorway that she makes for.
   goal = Vector(4.0, 12.5)
@@ -206,8 +208,11 @@ test "one press gets her promptly from anywhere to anywhere" (weekday: Weekday, 
   expect_prompt_trips(walls_on(weekday), seed)
 }
 
-test "one press gets her promptly anywhere in the season's layouts" (layout: Layout, seed: u32) {
-  expect_prompt_trips(hotel.fixed_walls + layout.partitions(), seed)
+test "one press gets her promptly anywhere in the season's layouts" (
+  number: BookingNumber,
+  seed: u32,
+) {
+  expect_prompt_trips(hotel.fixed_walls + booking(number).layout.partitions(), seed)
 }
 
 fn expect_prompt_trips(walls: List<Wall>, seed: u32) {

@@ -169,7 +169,7 @@ test "wherever she stands in a guest's way, they're at their session 17 seconds 
   showing: Convention,
 ) {
   set_time_limit(120s)
-  expect_timely_trip(before_trip(weekday.plan(), trip), seat, ahead, aside, showing)
+  expect_timely_trip(before_trip(weekday.listing.plan(), trip), seat, ahead, aside, showing)
 }
 
 test "a guest's trip takes no longer in the season" (
@@ -201,7 +201,7 @@ fn expect_timely_trip(take crowd: Crowd, seat: Seat, ahead: u8, aside: i8, showi
 }
 
 test "a stream in the garden doesn't carry her along the ballroom's side of the wall" {
-  friday = Weekday.friday.plan()
+  friday = Weekday.friday.listing.plan()
   post = Vector(7.35, 3.7)
   var crowd = Crowd(friday.program, hotel.fixed_walls + friday.partitions, post)
   run(edit crowd, 20, showing: :beekeepers)
@@ -226,7 +226,7 @@ fn along_walls(walls: [Wall]) -> List<Vector> {
 
 test "a guest with a wall between them neither reacts to her badge nor moves her" {
   set_time_limit(120s)
-  plan = each(Weekday.all).plan()
+  plan = each(Weekday.all).listing.plan()
   var crowd = Crowd(plan.program, hotel.fixed_walls + plan.partitions, plan.start)
   for _ in 0..5 {
     run(edit crowd, 12)

@@ -36,7 +36,7 @@ pub live seconds_left = @scene.day.seconds_left()
 pub live rewinds_left = @scene.rewinds_left
 
 fn demonstration(of: Occasion) -> Playback {
-  var today = Day(of.plan())
+  var today = Day(of.listing().plan())
   for _ in 0..demonstration_start(of) { understudy.play_tick(edit today) }
   Playback(of, today)
 }
@@ -57,7 +57,7 @@ task follow_address {
 }
 
 pub fn start() {
-  @scene = Playback(@occasion, Day(@occasion.plan()))
+  @scene = Playback(@occasion, Day(@occasion.listing().plan()))
   enter(:playing)
   sound.flip(@showing)
 }

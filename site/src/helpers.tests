@@ -32,13 +32,13 @@ pub fn session_of(
 
 // The three days, and then the bookings.
 pub fn all_plans() -> List<Plan> {
-  Weekday.all.map(weekday => weekday.plan()) + booking_numbers.map(number => booking(number).plan())
+  Weekday.all.map(weekday => weekday.listing.plan())
+    + booking_numbers.map(number => booking(number).plan())
 }
 
-// The walls of each day, and of each of the season's layouts.
+// The walls of each layout, which covers the three days and the season.
 pub fn all_floors() -> List<List<Wall>> {
-  days = Weekday.all.map(weekday => weekday.plan().partitions)
-  (days + Layout.all.map(layout => layout.partitions())).map(own => hotel.fixed_walls + own)
+  Layout.all.map(layout => hotel.fixed_walls + layout.partitions())
 }
 
 // Few frames make a long game quick to test, and the rules don't depend on how many there are.

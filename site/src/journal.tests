@@ -21,7 +21,7 @@ test "her route is cut at each flip, with no gap" {
 }
 
 test "a guest's walks run from one session to the next, and standing leaves none" {
-  var friday = Day(Weekday.friday.plan())
+  var friday = Day(Weekday.friday.listing.plan())
   for _ in 0..420 { friday.advance(Vector {}) }
   span = Span { first: 0, last: 420 }
 
@@ -38,7 +38,7 @@ fn walks_round_corner(from: Point, to: Point) -> List<List<Vector>> {
   down = List.filled_by(7, i => Point { ..from, y: from.y - 1_000 * (6 - i) })
   across = List.filled_by(7, i => Point { ..to, x: to.x + 1_000 * i })
   censuses: List<List<Point>> = (down + across).map(place => [place])
-  Journal { walls: Weekday.saturday.plan().partitions, censuses }.walks_of(0, Span {
+  Journal { walls: Weekday.saturday.listing.plan().partitions, censuses }.walks_of(0, Span {
     first: 0,
     last: 104,
   })
@@ -67,7 +67,7 @@ table Start | place: Vector {
 // One track crosses the ballroom, and she starts as a Beekeeper.
 fn crossing_of(convention: Convention, start: Start) -> Day {
   program = [session_of(convention, 0, :mingle, :rose), session_of(convention, 15, :talk, :velvet)]
-  Day(Plan { program, partitions: Weekday.friday.plan().partitions, start: start.place })
+  Day(Plan { program, partitions: Weekday.friday.listing.plan().partitions, start: start.place })
 }
 
 fn first_six(spells: [Spell]) -> [Spell] { spells[..min(spells.size, 6)] }

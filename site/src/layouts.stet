@@ -1,11 +1,29 @@
-// The ways in which the ballroom is partitioned during the season. None reaches into a stage's bay.
+// The ways in which the ballroom is partitioned. None reaches into a stage's bay.
 import ./hotel { wall }
 import ./walls { Wall }
 
-pub type Layout = screens | lanes | gate | stagger | horseshoe | elbows | spine | tee
+// The first three are the days', and the rest are the season's.
+pub type Layout =
+  | alcoves
+  | corridor
+  | cross
+  | screens
+  | lanes
+  | gate
+  | stagger
+  | horseshoe
+  | elbows
+  | spine
+  | tee
 
 pub fn Layout.partitions(self) -> List<Wall> {
   match self {
+    :alcoves => [
+      north_south(17_000, 1_000, 6_500), north_south(27_000, 1_000, 6_500),
+      north_south(17_000, 19_500, 25_000), north_south(27_000, 19_500, 25_000),
+    ]
+    :corridor => [north_south(17_000, 1_000, 14_500), north_south(27_000, 11_500, 25_000)]
+    :cross => [west_east(13_000, 14_000, 30_000), north_south(22_000, 10_000, 16_000)]
     :screens => [north_south(17_000, 8_500, 17_500), north_south(27_000, 8_500, 17_500)]
     :lanes => [west_east(10_000, 15_000, 29_000), west_east(16_000, 15_000, 29_000)]
     :gate => [north_south(27_000, 1_000, 10_500), north_south(27_000, 15_500, 25_000)]

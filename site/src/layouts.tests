@@ -1,10 +1,15 @@
 import ./helpers { all_floors }
 import ./hotel { Venue }
+import ./season { booking, booking_numbers }
 import ./vector { Vector }
 import ./walls { Point }
+import ./weekend { Weekday }
 
-test "there are eight layouts, which differ from each other and from the three days'" {
-  expect Layout.all.size == 8 and Set.of(all_floors()).size == 11
+test "the season has eight layouts, which differ from each other and from the three days'" {
+  days = Weekday.all.map(weekday => weekday.listing.layout)
+  bookings = booking_numbers.map(number => booking(number).layout)
+  expect Set.of(bookings).size == 8 and Set.of(days + bookings).size == 11
+  expect Layout.all.size == 11 and Set.of(all_floors()).size == 11
 }
 
 test "no partition reaches into a bay, where guests walk straight to their spots" {

@@ -4,7 +4,7 @@ import ./understudy
 import ./weekend { Weekday }
 
 fn on_friday(tick: Int) -> List<Text> {
-  notices_at(Weekday.friday.plan().program, tick)
+  notices_at(Weekday.friday.listing.plan().program, tick)
     .map(notice => "{notice.convention.label} at {notice.from.label}: {notice.words()}")
 }
 

@@ -1,9 +1,16 @@
 // What can be played: one of the three days, or one of the season's bookings.
-import ./day { Plan }
+import ./listing { Listing }
 import ./season { BookingNumber, booking }
 import ./weekend { Weekday }
 
 pub type Occasion = day(Weekday) | booking(BookingNumber)
+
+pub fn Occasion.listing(self) -> read Listing {
+  match self {
+    :day(weekday) => weekday.listing
+    :booking(number) => booking(number)
+  }
+}
 
 pub fn Occasion.label(self) -> Text {
   match self {
@@ -12,25 +19,19 @@ pub fn Occasion.label(self) -> Text {
   }
 }
 
+// What the opening screen says of it.
+pub fn Occasion.hint(self) -> Text {
+  match self {
+    :day(weekday) => weekday.hint()
+    :booking(_) => "{@label()}. Par is {@listing().par_seconds} s to spare."
+  }
+}
+
 // Its score and its picture are saved under this.
 pub fn Occasion.saved_name(self) -> Text {
   match self {
     :day(weekday) => weekday.name
     :booking(number) => "booking-{number}"
-  }
-}
-
-pub fn Occasion.plan(self) -> Plan {
-  match self {
-    :day(weekday) => weekday.plan()
-    :booking(number) => booking(number).plan()
-  }
-}
-
-pub fn Occasion.par_seconds(self) -> Int {
-  match self {
-    :day(weekday) => weekday.par_seconds
-    :booking(number) => booking(number).par_seconds
   }
 }
 
@@ -60,5 +61,7 @@ expect Occasion.day(:saturday).next() == :day(:sunday)
   and Occasion.day(:sunday).next() == :booking(1)
 
 expect Occasion.booking(29).next() == :booking(30) and Occasion.booking(30).next() is none
+expect Occasion.day(:saturday).listing().name == "Longer partitions"
+expect Occasion.day(:friday).hint() == "Each talk's own audience is going your way."
 expect Occasion.day(:friday).saved_name() == "friday"
 expect Occasion.booking(10).saved_name() == "booking-10"

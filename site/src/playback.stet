@@ -55,8 +55,8 @@ pub type Playback {
   }
 
 pub spec fn is_of(day: Day, occasion: Occasion) -> Bool {
-  day.crowd.program == occasion.plan().program
-    and day.crowd.floor.walls == hotel.fixed_walls + occasion.plan().partitions
+  day.crowd.program == occasion.listing().plan().program
+    and day.crowd.floor.walls == hotel.fixed_walls + occasion.listing().plan().partitions
 }
 
 pub fn Playback.new(occasion: Occasion, take day: Day) -> Playback {

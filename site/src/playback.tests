@@ -3,7 +3,7 @@ import ./understudy
 import ./weekend { Weekday }
 
 fn after_two_seconds(frames_per_second: Int) -> Day {
-  var playback = Playback(:day(:friday), Day(Weekday.friday.plan()))
+  var playback = Playback(:day(:friday), Day(Weekday.friday.listing.plan()))
   for _ in 0..2 * frames_per_second {
     playback.run(1.0 / F64(frames_per_second), understudy.next_move)
   }
@@ -17,7 +17,7 @@ test "a day goes the same way on a slow screen and a fast one" {
 }
 
 test "people are drawn as far through their last step as the clock is through a tick" {
-  var start = Day(Weekday.friday.plan())
+  var start = Day(Weekday.friday.listing.plan())
   for _ in 0..120 { understudy.play_tick(edit start) }
   var earlier = copy start
   for _ in 0..2 { understudy.play_tick(edit earlier) }
@@ -49,7 +49,7 @@ fn run_ticks(edit playback: Playback, ticks: Int, next_move: fn(Day) -> Move) {
 fn stand_still(_day: Day) -> Move { Move { heading: Vector {} } }
 
 fn friday_after(ticks: Int) -> Playback {
-  var playback = Playback(:day(:friday), Day(Weekday.friday.plan()))
+  var playback = Playback(:day(:friday), Day(Weekday.friday.listing.plan()))
   run_ticks(edit playback, ticks, stand_still)
   playback
 }
@@ -71,7 +71,7 @@ test "a young day goes back to its start, even if she flipped before the first t
   var playback = friday_after(0)
   playback.flip_badge()
   run_ticks(edit playback, each(0, 1, 149, 150), understudy.next_move)
-  expect playback.go_back() and playback.day == Day(Weekday.friday.plan())
+  expect playback.go_back() and playback.day == Day(Weekday.friday.listing.plan())
   expect playback.rewinds_left == 2
 }
 

@@ -1,8 +1,9 @@
 import ./course { Course }
-import ./day { Day, Outcome }
+import ./day { Day, Outcome, Plan }
 import ./score { Score }
 import ./understudy
 import ./weekend { Weekday }
+import ./vector { Vector }
 
 // A booking's guests and microphones, and how many of those the trick has to miss.
 table size_of(number: Int) -> (Int, Int, Int) {
@@ -30,7 +31,6 @@ test "no two bookings share a name, a program or a talk, and no two in a row sha
     == booking_count
   talks = programs.flat_map(program => program.filter(session => session.activity == :talk))
   expect Set.of(talks.map(talk => talk.title)).size == talks.size
-  expect Set.of(bookings.map(listed => listed.layout)).size == Layout.all.size
   for i in 1..booking_count { expect bookings[i].layout != bookings[i - 1].layout }
 }
 
@@ -83,10 +83,10 @@ test "the trick takes 23 of the three days' 24 microphones, with two ovations" {
   set_time_limit(120s)
   (weekday, reached, is_ovation) =
     each((Weekday.friday, 6, true), (Weekday.saturday, 8, true), (Weekday.sunday, 9, false))
-  outcomes = play_trick(weekday.plan(), 0)
+  outcomes = play_trick(weekday.listing.plan(), 0)
   score = Score.of(outcomes)
   expect score.reached == reached
-  expect (score.review(outcomes.size, weekday.par_seconds) == :ovation) == is_ovation
+  expect (score.review(outcomes.size, weekday.listing.par_seconds) == :ovation) == is_ovation
 }
 
 test "the trick misses enough of each booking, played at once or half a second late" {

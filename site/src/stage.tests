@@ -23,7 +23,7 @@ test "guests are painted where they stand, in their own convention's color" {
   tab.set_frame_rate(4)
   tab.click(weekday.label)
   wait(250ms)
-  var twin = Day(weekday.plan())
+  var twin = Day(weekday.listing.plan())
   for _ in 0..210 { understudy.play_tick(edit twin) }
 
   guests = twin.crowd.guests

@@ -36,7 +36,7 @@ test "every venue can be reached from the garden" {
 }
 
 test "there's a way out of the corner where Sunday's partitions cross" {
-  walls = hotel.fixed_walls + Weekday.sunday.plan().partitions
+  walls = hotel.fixed_walls + Weekday.sunday.listing.plan().partitions
 
   // It's 14.4 meters in a straight line.
   expect 14.0 < meters_walked(walls, Vector(21.66, 12.66), :rose) < 16.0

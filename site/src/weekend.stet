@@ -1,14 +1,11 @@
-// The three days of the double booking. Each has its own partitions and its own programs.
-import ./day { Plan }
-import ./hotel { Venue, wall }
-import ./schedule { Activity, Convention, Session }
+// The three days of the double booking.
+import ./listing { Listing, Track }
 import ./vector { Vector }
 
-// An ovation takes every microphone, with `par_seconds` to spare in all.
-pub table Weekday | label: Str | motto: Str          | par_seconds: Int {
-  friday          | "Friday"   | "A small mix-up"    | 40
-  saturday        | "Saturday" | "Longer partitions" | 42
-  sunday          | "Sunday"   | "A full house"      | 65
+pub table Weekday | label: Str | listing: Listing {
+  friday          | "Friday"   | friday_listing
+  saturday        | "Saturday" | saturday_listing
+  sunday          | "Sunday"   | sunday_listing
 }
 
 pub table Weekday.hint(self) -> Str {
@@ -19,43 +16,13 @@ pub table Weekday.hint(self) -> Str {
 
 pub fn Weekday.next(self) -> Weekday? { Weekday.all.get(Int(self) + 1) }
 
-pub fn Weekday.plan(self) -> Plan {
-  match self {
-    :friday => friday()
-    :saturday => saturday()
-    :sunday => sunday()
-  }
-}
-
-// One line of a track's schedule: the second at which it starts, what it is, where, and its title.
-pub type Entry = (u16, Activity, Venue, Text)
-pub data Track { convention: Convention, entries: List<Entry> }
-
-pub fn Track.new(convention: Convention, take entries: List<Entry>) -> Track {
-  Track { convention, entries }
-}
-
-pub fn program_of(tracks: [Track]) -> List<Session> {
-  var program = List<Session>()
-  for track, listed in tracks {
-    for (start_second, activity, venue, title) in listed.entries {
-      program.push(Session {
-        convention: listed.convention,
-        track,
-        start_second,
-        activity,
-        venue,
-        title,
-      })
-    }
-  }
-
-  program.sorted_by(session => session.start_second)
-}
-
 // The breaks are placed so that each talk's audience passes near the microphone before it.
-fn friday() -> Plan {
-  tracks = [
+const friday_listing = Listing {
+  name: "A small mix-up",
+  par_seconds: 40,
+  layout: :alcoves,
+  start: Vector(12.0, 13.0),
+  tracks: [
     Track(:beekeepers, [
       (0, :mingle, :garden, "Morning buzz"),
       (16, :talk, :velvet, "Plan Bee"),
@@ -80,18 +47,15 @@ fn friday() -> Plan {
       (58, :talk, :clover, "Sawing: The Second Half"),
       (82, :mingle, :rose, "Spirits"),
     ]),
-  ]
-  partitions = [
-    wall(16_850, 1_000, 17_150, 6_500),
-    wall(26_850, 1_000, 27_150, 6_500),
-    wall(16_850, 19_500, 17_150, 25_000),
-    wall(26_850, 19_500, 27_150, 25_000),
-  ]
-  Plan { program: program_of(tracks), partitions, start: Vector(12.0, 13.0) }
+  ],
 }
 
-fn saturday() -> Plan {
-  tracks = [
+const saturday_listing = Listing {
+  name: "Longer partitions",
+  par_seconds: 42,
+  layout: :corridor,
+  start: Vector(33.0, 15.0),
+  tracks: [
     Track(:beekeepers, [
       (0, :line, :garden, "Toast and honey"),
       (33, :talk, :velvet, "Smoke Without Mirrors"),
@@ -129,13 +93,15 @@ fn saturday() -> Plan {
       (84, :line, :opal, "Spoon return"),
       (104, :talk, :rose, "I Knew You'd Come"),
     ]),
-  ]
-  partitions = [wall(16_850, 1_000, 17_150, 14_500), wall(26_850, 11_500, 27_150, 25_000)]
-  Plan { program: program_of(tracks), partitions, start: Vector(33.0, 15.0) }
+  ],
 }
 
-fn sunday() -> Plan {
-  tracks = [
+const sunday_listing = Listing {
+  name: "A full house",
+  par_seconds: 65,
+  layout: :cross,
+  start: Vector(11.0, 11.0),
+  tracks: [
     Track(:beekeepers, [
       (0, :mingle, :garden, "Morning buzz"),
       (16, :talk, :opal, "Swarms, and This Room"),
@@ -182,7 +148,5 @@ fn sunday() -> Plan {
       (103, :line, :foyer, "Rabbit return"),
       (126, :mingle, :garden, "Fireworks"),
     ]),
-  ]
-  partitions = [wall(14_000, 12_850, 30_000, 13_150), wall(21_850, 10_000, 22_150, 16_000)]
-  Plan { program: program_of(tracks), partitions, start: Vector(11.0, 11.0) }
+  ],
 }

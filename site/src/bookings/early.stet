@@ -1,10 +1,9 @@
 // Bookings 1 to 10, which have four tracks and six talks each.
-import ../season { Booking }
+import ../listing { Listing, Track }
 import ../vector { Vector }
-import ../weekend { Track }
 
-pub const bookings: List<Booking> = [
-  Booking {
+pub const bookings: List<Listing> = [
+  Listing {
     name: "The First Mix-Up",
     par_seconds: 25,
     layout: :screens,
@@ -37,7 +36,7 @@ pub const bookings: List<Booking> = [
       ]),
     ],
   },
-  Booking {
+  Listing {
     name: "A Clerical Error",
     par_seconds: 22,
     layout: :lanes,
@@ -69,7 +68,7 @@ pub const bookings: List<Booking> = [
       ]),
     ],
   },
-  Booking {
+  Listing {
     name: "Crossed Lines",
     par_seconds: 37,
     layout: :gate,
@@ -101,7 +100,7 @@ pub const bookings: List<Booking> = [
       ]),
     ],
   },
-  Booking {
+  Listing {
     name: "The Wrong Crowd",
     par_seconds: 23,
     layout: :stagger,
@@ -131,7 +130,7 @@ pub const bookings: List<Booking> = [
       ]),
     ],
   },
-  Booking {
+  Listing {
     name: "Two Sets of Keys",
     par_seconds: 27,
     layout: :horseshoe,
@@ -162,7 +161,7 @@ pub const bookings: List<Booking> = [
       ]),
     ],
   },
-  Booking {
+  Listing {
     name: "Penciled In",
     par_seconds: 24,
     layout: :elbows,
@@ -193,7 +192,7 @@ pub const bookings: List<Booking> = [
       ]),
     ],
   },
-  Booking {
+  Listing {
     name: "The Other Party",
     par_seconds: 20,
     layout: :spine,
@@ -224,7 +223,7 @@ pub const bookings: List<Booking> = [
       ]),
     ],
   },
-  Booking {
+  Listing {
     name: "No Vacancies",
     par_seconds: 22,
     layout: :tee,
@@ -254,7 +253,7 @@ pub const bookings: List<Booking> = [
       ]),
     ],
   },
-  Booking {
+  Listing {
     name: "A Slight Overlap",
     par_seconds: 22,
     layout: :screens,
@@ -286,7 +285,7 @@ pub const bookings: List<Booking> = [
       ]),
     ],
   },
-  Booking {
+  Listing {
     name: "The Spring Rush",
     par_seconds: 36,
     layout: :gate,

@@ -1,10 +1,9 @@
 // Bookings 21 to 30, which have six tracks and ten talks each.
-import ../season { Booking }
+import ../listing { Listing, Track }
 import ../vector { Vector }
-import ../weekend { Track }
 
-pub const bookings: List<Booking> = [
-  Booking {
+pub const bookings: List<Listing> = [
+  Listing {
     name: "Standing Room Only",
     par_seconds: 39,
     layout: :stagger,
@@ -53,7 +52,7 @@ pub const bookings: List<Booking> = [
       ]),
     ],
   },
-  Booking {
+  Listing {
     name: "Elbow to Elbow",
     par_seconds: 56,
     layout: :elbows,
@@ -101,7 +100,7 @@ pub const bookings: List<Booking> = [
       ]),
     ],
   },
-  Booking {
+  Listing {
     name: "The Overflow",
     par_seconds: 52,
     layout: :spine,
@@ -150,7 +149,7 @@ pub const bookings: List<Booking> = [
       ]),
     ],
   },
-  Booking {
+  Listing {
     name: "Smoke and Swarms",
     par_seconds: 39,
     layout: :screens,
@@ -199,7 +198,7 @@ pub const bookings: List<Booking> = [
       ]),
     ],
   },
-  Booking {
+  Listing {
     name: "Every Chair Taken",
     par_seconds: 44,
     layout: :tee,
@@ -248,7 +247,7 @@ pub const bookings: List<Booking> = [
       ]),
     ],
   },
-  Booking {
+  Listing {
     name: "Cross Purposes",
     par_seconds: 34,
     layout: :lanes,
@@ -299,7 +298,7 @@ pub const bookings: List<Booking> = [
       ]),
     ],
   },
-  Booking {
+  Listing {
     name: "The Perfect Swarm",
     par_seconds: 59,
     layout: :gate,
@@ -349,7 +348,7 @@ pub const bookings: List<Booking> = [
       ]),
     ],
   },
-  Booking {
+  Listing {
     name: "Hats and Hives",
     par_seconds: 48,
     layout: :horseshoe,
@@ -397,7 +396,7 @@ pub const bookings: List<Booking> = [
       ]),
     ],
   },
-  Booking {
+  Listing {
     name: "The Late Checkout",
     par_seconds: 57,
     layout: :stagger,
@@ -448,7 +447,7 @@ pub const bookings: List<Booking> = [
       ]),
     ],
   },
-  Booking {
+  Listing {
     name: "The Grand Finale",
     par_seconds: 44,
     layout: :elbows,

@@ -1,10 +1,9 @@
 // Bookings 11 to 20, which have five tracks and eight talks each.
-import ../season { Booking }
+import ../listing { Listing, Track }
 import ../vector { Vector }
-import ../weekend { Track }
 
-pub const bookings: List<Booking> = [
-  Booking {
+pub const bookings: List<Listing> = [
+  Listing {
     name: "Borrowed Badges",
     par_seconds: 41,
     layout: :lanes,
@@ -44,7 +43,7 @@ pub const bookings: List<Booking> = [
       ]),
     ],
   },
-  Booking {
+  Listing {
     name: "Against the Current",
     par_seconds: 38,
     layout: :horseshoe,
@@ -83,7 +82,7 @@ pub const bookings: List<Booking> = [
       ]),
     ],
   },
-  Booking {
+  Listing {
     name: "The Long Way Round",
     par_seconds: 29,
     layout: :stagger,
@@ -121,7 +120,7 @@ pub const bookings: List<Booking> = [
       ]),
     ],
   },
-  Booking {
+  Listing {
     name: "Musical Chairs",
     par_seconds: 44,
     layout: :spine,
@@ -161,7 +160,7 @@ pub const bookings: List<Booking> = [
       ]),
     ],
   },
-  Booking {
+  Listing {
     name: "Fire Drill Weather",
     par_seconds: 43,
     layout: :elbows,
@@ -202,7 +201,7 @@ pub const bookings: List<Booking> = [
       ]),
     ],
   },
-  Booking {
+  Listing {
     name: "Mind the Gap",
     par_seconds: 33,
     layout: :tee,
@@ -239,7 +238,7 @@ pub const bookings: List<Booking> = [
       ]),
     ],
   },
-  Booking {
+  Listing {
     name: "The Manager's Away",
     par_seconds: 40,
     layout: :gate,
@@ -282,7 +281,7 @@ pub const bookings: List<Booking> = [
       ]),
     ],
   },
-  Booking {
+  Listing {
     name: "Change at the Foyer",
     par_seconds: 30,
     layout: :screens,
@@ -319,7 +318,7 @@ pub const bookings: List<Booking> = [
       ]),
     ],
   },
-  Booking {
+  Listing {
     name: "Rush Hour",
     par_seconds: 36,
     layout: :horseshoe,
@@ -358,7 +357,7 @@ pub const bookings: List<Booking> = [
       ]),
     ],
   },
-  Booking {
+  Listing {
     name: "The Summer Crush",
     par_seconds: 42,
     layout: :lanes,
