@@ -14,6 +14,8 @@ pub const arms_reach = 1.1
 // `program` is in order of starting time, and `start` is where the coordinator begins.
 pub data Plan { program: List<Session>, partitions: List<Wall>, start: Vector }
 
+pub fn Plan.talks(self) -> List<Session> { @program.filter(session => session.activity == :talk) }
+
 pub type Outcome = reached(spare_ticks: Int) | missed
 
 pub fn Outcome.spare_ticks(self) -> Int {
@@ -56,12 +58,7 @@ pub fn Day.new(plan: Plan) -> Day {
 
   opening = Crowd(plan.program, hotel.fixed_walls + plan.partitions, plan.start)
   showing = Convention.beekeepers
-  Day {
-    journal: Journal(opening, showing),
-    crowd: opening,
-    showing,
-    talks: plan.program.filter(session => session.activity == :talk),
-  }
+  Day { journal: Journal(opening, showing), crowd: opening, showing, talks: plan.talks() }
 }
 
 // The talk whose microphone she needs now.

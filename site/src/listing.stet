@@ -19,10 +19,6 @@ pub fn Listing.plan(self) -> Plan {
   Plan { program: program_of(@tracks), partitions: @layout.partitions(), start: @start }
 }
 
-pub fn Listing.talk_count(self) -> Int {
-  @tracks.sum(track => track.entries.count(entry => entry.1 == :talk))
-}
-
 // One line of a track's schedule: the second at which it starts, what it is, where, and its title.
 pub type Entry = (u16, Activity, Venue, Text)
 pub data Track { convention: Convention, entries: List<Entry> }

@@ -1,7 +1,7 @@
 // How the player stands in the season, going by each booking's best score.
 import ./record_book { Records }
 import ./schedule { ticks_per_second }
-import ./season { BookingNumber, booking, booking_count, booking_numbers }
+import ./season { BookingNumber, booking, booking_count, booking_numbers, talk_count }
 
 pub table Mark | is_win: Bool {
   unplayed     | false
@@ -14,14 +14,14 @@ pub fn mark_of(records: Records, number: BookingNumber) -> Mark {
   claim match records.best(:booking(number)) {
     none => result == :unplayed
     some(best) => {
-      is_won = best.reached != 0 and best.reached >= booking(number).talk_count()
+      is_won = best.reached != 0 and best.reached >= talk_count(number)
       has_par = best.spare_ticks >= booking(number).par_seconds * ticks_per_second
       result == if not is_won { Mark.played } else if has_par { :ovation } else { :won }
     }
   }
 
   best = records.best(:booking(number)) else return :unplayed
-  match best.review(booking(number).talk_count(), booking(number).par_seconds) {
+  match best.review(talk_count(number), booking(number).par_seconds) {
     :silence | :shouting => :played
     :heard => :won
     :ovation => :ovation

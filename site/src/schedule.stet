@@ -7,9 +7,9 @@ pub const ticks_per_second = 30
 // Each convention is split into tracks of this many guests, who follow the same sessions.
 pub const track_size = 80
 
-// A track's first guest sets off this long before a session, and the rest follow one by one, which
-// draws them out into a stream.
-pub const notice_seconds = 15
+// A session calls its track this long before it starts. The first guest sets off then, and the rest
+// follow one by one, which draws them out into a stream.
+const call_seconds = 15
 const ticks_between_guests = 3
 
 pub table Convention | label: Str   | member: Str {
@@ -41,7 +41,7 @@ pub data Ticket { convention: Convention, track: Int, seat: Seat }
 
 // The tick at which this guest leaves for a session.
 pub fn Ticket.departure(self, session: Session) -> Int {
-  session.start_tick() - notice_seconds * ticks_per_second + @seat * ticks_between_guests
+  session.start_tick() - call_seconds * ticks_per_second + @seat * ticks_between_guests
 }
 
 fn Ticket.is_called_to(self, session: Session, tick: Int) -> Bool {

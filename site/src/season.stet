@@ -14,3 +14,8 @@ pub const booking_numbers: List<BookingNumber> =
 const bookings: List<Listing> = early.bookings + middle.bookings + late.bookings
 
 pub fn booking(number: BookingNumber) -> read Listing { bookings[number - 1] }
+
+// These are counted as the page is built, since the opening screen needs all thirty at once.
+const talk_counts: List<Int> = bookings.map(listed => listed.plan().talks().size)
+
+pub fn talk_count(number: BookingNumber) -> Int { talk_counts[number - 1] }

@@ -17,7 +17,7 @@ test "a booking has its size, both conventions' talks within 150 seconds, and no
   today = Day(booking(number).plan())
   (guests, microphones, _) = size_of(number)
   expect today.crowd.guests.size == guests and today.talks.size == microphones
-  expect booking(number).talk_count() == microphones
+  expect talk_count(number) == microphones
   expect Set.of(today.talks.map(talk => talk.convention)).size == 2
   expect today.talks.all(talk => talk.start_second <= 150)
   expect Set.of(today.crowd.program.map(session => session.title)).size == today.crowd.program.size

@@ -5,8 +5,7 @@ fn never_flip(edit today: Day) { today.advance(heading(today)) }
 
 test "no day or booking can be won on foot, even in an empty hotel" {
   plan = each(all_plans())
-  var today =
-    Day(Plan { ..plan, program: plan.program.filter(session => session.activity == :talk) })
+  var today = Day(Plan { ..plan, program: plan.talks() })
   while not today.is_over() { never_flip(edit today) }
   expect today.crowd.guests.is_empty() and today.outcomes.has(:missed)
 }
