@@ -1,12 +1,13 @@
 // Runs a day in real time. The rules move in whole ticks, so a day goes the same way on any screen,
 // and people are drawn partway between their last two places.
+import ./between_ticks { is_in_no_wall, place_between }
 import ./day { Day, Move, Snapshot }
 import ./floor { Floor, is_fair_move }
 import ./hotel
 import ./occasion { Occasion }
 import ./schedule { ticks_per_second }
-import ./vector { Vector, meters }
-import ./walls { Point, Thousandths, Wall, is_clear, partway }
+import ./vector { Vector }
+import ./walls { Thousandths, partway }
 
 const rewinds_per_day = 3
 const rewind_ticks = 5 * ticks_per_second
@@ -141,50 +142,14 @@ pub fn Playback.guest(self, index: Int) -> Vector {
     == Vector.of(partway(@before.guests[index], @day.crowd.floor.guests[index], @share()))
   claim is_in_no_wall(@day.crowd.floor.walls, result)
 
-  @between(@before.guests[index], @day.crowd.floor.guests[index])
+  place_between(@before.walls, @before.guests[index], @day.crowd.floor.guests[index], @share())
 }
 
 pub fn Playback.coordinator(self) -> Vector {
   claim result == Vector.of(partway(@before.coordinator, @day.crowd.floor.coordinator, @share()))
   claim is_in_no_wall(@day.crowd.floor.walls, result)
 
-  @between(@before.coordinator, @day.crowd.floor.coordinator)
+  place_between(@before.walls, @before.coordinator, @day.crowd.floor.coordinator, @share())
 }
 
 fn Playback.share(self) -> Thousandths { (@blend * 1000.0).to_int_clamped(0, 1000) }
-
-fn Playback.between(self, from: Point, to: Point) -> Vector {
-  claim if is_clear(@before.walls, from, to) { is_in_no_wall(@before.walls, result) }
-
-  place = partway(from, to, @share())
-  prove every wall in @before.walls {
-    keeps_order(place.x, wall.left)
-      and keeps_order(place.x, wall.right)
-      and keeps_order(place.y, wall.top)
-      and keeps_order(place.y, wall.bottom)
-  } by {
-    meters_keep_order(place.x, wall.left)
-    meters_keep_order(place.x, wall.right)
-    meters_keep_order(place.y, wall.top)
-    meters_keep_order(place.y, wall.bottom)
-  }
-
-  Vector.of(place)
-}
-
-// This is in meters, as the painter has it.
-spec fn is_in_no_wall(walls: [Wall], place: Vector) -> Bool {
-  every wall in walls {
-    place.x < meters(wall.left)
-      or place.x > meters(wall.right)
-      or place.y < meters(wall.top)
-      or place.y > meters(wall.bottom)
-  }
-}
-
-// Rounding to meters can't carry a place over a wall's edge.
-spec fn keeps_order(at: Int, edge: i32) -> Bool {
-  (at >= edge or meters(at) < meters(edge)) and (at <= edge or meters(at) > meters(edge))
-}
-
-proof fn meters_keep_order(at: Int, edge: i32) { claim keeps_order(at, edge) }
