@@ -82,7 +82,7 @@ view DayPicker() {
 }
 
 view Details() {
-  live guests = game.scene.day.crowd.guests.size
+  live guests = game.scene.day().crowd.guests.size
 
   <h2>{game.occasion.listing().name}</h2>
   <p class="facts">"{@guests} guests, {game.talks.size} microphones"</p>

@@ -75,25 +75,25 @@ pub view Diagram() {
 }
 
 fn keep_painted(canvas: HTMLCanvasElement, leg: Int?) {
-  canvas.on_contextrestored(_ => diagram.paint(Brush(canvas), game.scene.day, leg))
+  canvas.on_contextrestored(_ => diagram.paint(Brush(canvas), game.scene.day(), leg))
   loop {
     _ = sharpen(canvas)
-    diagram.paint(Brush(canvas), game.scene.day, leg)
+    diagram.paint(Brush(canvas), game.scene.day(), leg)
     await Window.wait_for(["resize"])
   }
 }
 
 fn save_picture(leg: Int?) {
   canvas = blank_canvas(2200, 1300)
-  diagram.paint(Brush(canvas), game.scene.day, leg)
+  diagram.paint(Brush(canvas), game.scene.day(), leg)
   name = "ballroom-{game.occasion.saved_name()}.png"
   picture = (await canvas.blob("image/png")) else panic("the picture couldn't be made")
   Files.download(File([picture], name, type: "image/png"))
 }
 
 view Distances(leg: Int?) {
-  live span = game.scene.day.span_of(leg)
-  live totals = journal.totals(game.scene.day.journal.route_in(@span))
+  live span = game.scene.day().span_of(leg)
+  live totals = journal.totals(game.scene.day().journal.route_in(@span))
 
   <p class="distances">
     "From {time_of_day(@span.first)} to {time_of_day(@span.last)} you rode "

@@ -7,7 +7,7 @@ import ./run_sheet { RunSheet }
 import ./schedule { Convention, time_of_day }
 
 pub view Desk() {
-  live clock = time_of_day(game.scene.day.crowd.tick)
+  live clock = time_of_day(game.scene.day().crowd.tick)
 
   <header class="clock">
     <h1>"{game.occasion.label()} " <time>{@clock}</time></h1>
@@ -38,7 +38,7 @@ view GoBackButton() {
 }
 
 view Coach() {
-  live footing = game.scene.day.footing()
+  live footing = game.scene.day().footing()
 
   <p class="coach {@footing.name}">{advice(@footing)}</p>
 }
@@ -51,9 +51,9 @@ table advice(footing: Footing) -> Str {
 }
 
 view HeadCount() {
-  live inside = game.scene.day.crowd.floor.inside
-  live outside = game.scene.day.crowd.floor.outside
-  live listed = game.scene.day.crowd.guests.size
+  live inside = game.scene.day().crowd.floor.inside
+  live outside = game.scene.day().crowd.floor.outside
+  live listed = game.scene.day().crowd.guests.size
 
   <dl class="head-count">
     <div><dt>"Ballroom"</dt><dd>"{@inside}"</dd></div>

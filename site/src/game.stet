@@ -27,18 +27,18 @@ pub var phase = Phase.briefing
 pub var scene = demonstration(occasion_at(Window.address()))
 
 pub live occasion = @scene.occasion
-pub live showing = @scene.day.showing
-pub live walls = @scene.day.crowd.floor.walls
-pub live talks = @scene.day.talks
-pub live outcomes = @scene.day.outcomes
+pub live showing = @scene.day().showing
+pub live walls = @scene.day().crowd.floor.walls
+pub live talks = @scene.day().talks
+pub live outcomes = @scene.day().outcomes
 pub live score = Score.of(@outcomes)
-pub live seconds_left = @scene.day.seconds_left()
-pub live rewinds_left = @scene.rewinds_left
+pub live seconds_left = @scene.day().seconds_left()
+pub live rewinds_left = @scene.history.rewinds_left
 
 fn demonstration(of: Occasion) -> Playback {
   var today = Day(of.listing().plan())
   for _ in 0..demonstration_start(of) { understudy.play_tick(edit today) }
-  Playback(of, today)
+  Playback.demonstration(of, today)
 }
 
 pub fn brief(chosen: Occasion) {
@@ -57,7 +57,7 @@ task follow_address {
 }
 
 pub fn start() {
-  @scene = Playback(@occasion, Day(@occasion.listing().plan()))
+  @scene = Playback(@occasion)
   enter(:playing)
   sound.flip(@showing)
 }
@@ -112,9 +112,9 @@ fn play(seconds: F64) {
   if @seconds_left != left_before and @seconds_left is 1..=3 { sound.countdown() }
 
   // The score doesn't wait for the curtain, since the player may leave before it falls.
-  if @outcomes.size > settled_before and @scene.day.is_over() { records.submit(@scene) }
+  if @outcomes.size > settled_before and @scene.day().is_over() { records.submit(@scene) }
 
-  if is_curtain_down(@scene.day) { enter(:closing) }
+  if is_curtain_down(@scene.day()) { enter(:closing) }
 }
 
 fn demonstrate(seconds: F64) {
@@ -123,7 +123,7 @@ fn demonstrate(seconds: F64) {
 
   if Window.matches_media("(prefers-reduced-motion: reduce)") { return }
   @scene.run(seconds, understudy.next_move)
-  if is_curtain_down(@scene.day) { @scene = demonstration(@occasion) }
+  if is_curtain_down(@scene.day()) { @scene = demonstration(@occasion) }
 }
 
 fn is_curtain_down(today: Day) -> Bool {

@@ -30,11 +30,11 @@ fn Records.enter(edit self, occasion: Occasion, latest: Score) {
 
 // A playback knows what it's of, so its score can't be entered for anything else.
 pub fn Records.enter_played(edit self, played: Playback) {
-  spec latest = Score.of(played.day.outcomes)
+  spec latest = Score.of(played.day().outcomes)
   claim @best(played.occasion) == better((old self).best(played.occasion) else latest, latest)
   claim every other: Occasion {
     other == played.occasion or @best(other) == (old self).best(other)
   }
 
-  @enter(played.occasion, Score.of(played.day.outcomes))
+  @enter(played.occasion, Score.of(played.day().outcomes))
 }

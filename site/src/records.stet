@@ -9,7 +9,7 @@ pub live book = @saved.value
 
 pub fn submit(played: Playback) {
   // A day that's abandoned leaves no score.
-  proved require played.day.outcomes.size == played.day.talks.size
+  proved require played.day().outcomes.size == played.day().talks.size
 
   @saved.change(it => it.enter_played(played))
 }

@@ -32,15 +32,15 @@ pub fn Painter.is_whole(self) -> Bool { not is_wiped(@backdrop) and @stamps.are_
 pub fn Painter.paint(self, scene: Playback, destination: Vector?) {
   @brush.pen.reset_transform()
   @brush.pen.draw_image(@backdrop, 0, 0)
-  for venue in Venue.all { prop(@brush, scene.day.crowd, venue) }
+  for venue in Venue.all { prop(@brush, scene.day().crowd, venue) }
   currents(@brush, scene)
   cues.paint_below(@brush, scene, destination)
   @guests(scene)
 
   // Notices go under the ring and under her, so they can't hide either.
-  @notices(scene.day.crowd)
+  @notices(scene.day().crowd)
   cues.paint_above(@brush, scene, @cards)
-  for venue in Venue.all { sign(@brush, venue, scene.day.crowd.session_at(venue)) }
+  for venue in Venue.all { sign(@brush, venue, scene.day().crowd.session_at(venue)) }
   coordinator(@brush, scene)
   cues.paint_remark(@brush, scene)
 }
@@ -78,21 +78,21 @@ fn sign(brush: Brush, venue: Venue, session: Session?) {
 fn currents(brush: Brush, scene: Playback) {
   brush.on_floor()
   brush.pen.begin_path()
-  for i, guest in scene.day.crowd.guests {
-    if guest.ticket.convention != scene.day.showing or not guest.is_hurrying() { continue }
+  for i, guest in scene.day().crowd.guests {
+    if guest.ticket.convention != scene.day().showing or not guest.is_hurrying() { continue }
     head = scene.guest(i)
     tail = head - guest.velocity * 0.3
     brush.pen.move_to(tail.x, tail.y)
     brush.pen.line_to(head.x, head.y)
   }
 
-  color = color_of(scene.day.showing)
+  color = color_of(scene.day().showing)
   brush.faded(0.2, () => brush.stroke(color, 2.0))
   brush.faded(0.55, () => brush.stroke(color, 0.09))
 }
 
 fn Painter.guests(self, scene: Playback) {
-  guests = scene.day.crowd.guests
+  guests = scene.day().crowd.guests
   places = List.filled_by(guests.size, i => scene.guest(i))
   depths = places.map(place => @brush.pixel(place).y)
   @brush.pen.reset_transform()
@@ -110,7 +110,7 @@ fn Painter.notices(self, crowd: Crowd) {
 }
 
 fn coordinator(brush: Brush, scene: Playback) {
-  effort = min(scene.day.crowd.coordinator_velocity.length(), 1.0)
+  effort = min(scene.day().crowd.coordinator_velocity.length(), 1.0)
   brush.upright_at(scene.coordinator())
-  figures.coordinator(brush, scene.day.showing, effort * (scene.seconds() * 14.0).sin())
+  figures.coordinator(brush, scene.day().showing, effort * (scene.seconds() * 14.0).sin())
 }

@@ -24,21 +24,21 @@ pub fn paint_below(brush: Brush, scene: Playback, destination: Vector?) {
     brush.disc(goal, 0.1, "#ffffffb0")
   }
 
-  color = color_of(scene.day.showing)
+  color = color_of(scene.day().showing)
   brush.faded(0.22, () => brush.disc(scene.coordinator(), badge.gap_radius - 0.3, color))
   brush.ring(scene.coordinator(), badge.gap_radius - 0.3, color, 0.08)
 }
 
 pub fn paint_above(brush: Brush, scene: Playback, cards: [Card]) {
-  if scene.day.latest() is some(settled) {
+  if scene.day().latest() is some(settled) {
     verdict(brush, settled, cards[Int(settled.venue)], scene.seconds() - seconds_at(settled.tick))
   }
 
-  talk = scene.day.next_talk() else return
+  talk = scene.day().next_talk() else return
   beacon(brush, talk, scene)
 
   here = scene.coordinator()
-  onward = scene.day.crowd.wayfinder.heading(here, talk.venue)
+  onward = scene.day().crowd.wayfinder.heading(here, talk.venue)
   brush.on_floor()
   brush.arrowhead(here + onward * 1.8, onward, 0.36, "#ffffff")
 }
@@ -60,7 +60,7 @@ fn beacon(brush: Brush, talk: Session, scene: Playback) {
   brush.pen.begin_path()
   brush.pen.arc(0, 0, 100, -tau / 4.0, tau * ((left / ring_seconds).clamp(0.0, 1.0) - 0.25))
   brush.stroke(color, 20.0)
-  brush.write("{scene.day.seconds_left()}", 20.0, 5.0, "bold 72px {sans}", "#ffffff")
+  brush.write("{scene.day().seconds_left()}", 20.0, 5.0, "bold 72px {sans}", "#ffffff")
   brush.pen.translate(-44, 42)
   figures.microphone(brush, color)
 }
@@ -94,7 +94,7 @@ pub fn paint_remark(brush: Brush, scene: Playback) {
   remark = if scene.seconds() < 2.5 {
     "You"
   } else {
-    remark_for(scene.day.footing(), scene.day.showing) else return
+    remark_for(scene.day().footing(), scene.day().showing) else return
   }
 
   // By the top wall there's no room for it over her head.
