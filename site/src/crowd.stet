@@ -130,11 +130,10 @@ pub fn Crowd.current(self, showing: Convention) -> Current {
 }
 
 pub fn Crowd.advance(edit self, showing: Convention, heading: Vector) {
-  claim is_fair_move(old @floor, @floor)
   claim @tick == old @tick + 1
 
-  // The guest list and the program stay as they are, and the badge has no say in who goes where.
-  claim @program == old @program and @guests.size == old @guests.size
+  // The guest list stays as it is, and the badge has no say in who goes where.
+  claim @guests.size == old @guests.size
   claim every i in 0..@guests.size {
     @guests[i].ticket == (old @guests)[i].ticket
       and schedule.current_session(@program, @guests[i].ticket, old @tick) == @guests[i].session

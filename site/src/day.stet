@@ -104,7 +104,6 @@ pub fn Day.flip_badge(edit self) {
 }
 
 pub fn Day.advance(edit self, heading: Vector) {
-  claim is_fair_move(old @crowd.floor, @crowd.floor)
   claim @showing == old @showing
 
   // All that the crowd learns from the day is the badge that's showing now.

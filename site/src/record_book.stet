@@ -16,25 +16,22 @@ pub fn Records.new() -> Records {
 
 pub fn Records.best(self, occasion: Occasion) -> Score? { @by_day.get(occasion.saved_name()) }
 
-fn Records.enter(edit self, occasion: Occasion, latest: Score) {
-  claim match (old self).best(occasion) {
-    none => @best(occasion) == latest
-    some(earlier) => @best(occasion) == better(earlier, latest)
-  }
-
-  // Playing one day or booking never touches another's record.
-  claim every other: Occasion { other == occasion or @best(other) == (old self).best(other) }
-
-  @by_day[occasion.saved_name()] = better(@best(occasion) else latest, latest)
-}
-
 // A playback knows what it's of, so its score can't be entered for anything else.
 pub fn Records.enter_played(edit self, played: Playback) {
   spec latest = Score.of(played.day().outcomes)
-  claim @best(played.occasion) == better((old self).best(played.occasion) else latest, latest)
+  claim match (old self).best(played.occasion) {
+    none => @best(played.occasion) == latest
+    some(earlier) => @best(played.occasion) == better(earlier, latest)
+  }
+
+  // Playing one day or booking never touches another's record.
   claim every other: Occasion {
     other == played.occasion or @best(other) == (old self).best(other)
   }
 
   @enter(played.occasion, Score.of(played.day().outcomes))
+}
+
+fn Records.enter(edit self, occasion: Occasion, latest: Score) {
+  @by_day[occasion.saved_name()] = better(@best(occasion) else latest, latest)
 }
