@@ -85,10 +85,10 @@ fn undertow(colleague: Body, coordinator: Vector) -> Vector {
 }
 
 // Her velocity when she walks toward `heading` in this current.
-pub fn Current.carry(self, heading: Vector) -> Vector { @footwork(heading) + @flow * @grip }
+pub fn Current.carry(self, heading: Vector) -> Vector { @walking(heading) + @flow * @grip }
 
 // The part of that which is her own walking.
-pub fn Current.footwork(self, heading: Vector) -> Vector {
+pub fn Current.walking(self, heading: Vector) -> Vector {
   heading.at_most(1.0) * (own_pace * (1.0 - chat_drag * @chatter()))
 }
 

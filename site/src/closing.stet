@@ -97,7 +97,7 @@ view Distances(leg: Int?) {
 
   <p class="distances">
     "From {time_of_day(@span.first)} to {time_of_day(@span.last)} you rode "
-    <b>"{@totals.carried.to_fixed(0)} m"</b> ", walked " <b>"{@totals.walked.to_fixed(0)} m"</b>
+    <b>"{@totals.ridden.to_fixed(0)} m"</b> ", walked " <b>"{@totals.walked.to_fixed(0)} m"</b>
     " and made " <b>{@totals.flips.with_noun("flip", "flips")}</b> "."
   </p>
 }

@@ -3,16 +3,14 @@ import ./badge { Current, Reaction }
 import ./floor { Floor, is_fair_move }
 import ./formations
 import ./hotel { Venue }
+import ./riding { Gait }
 import ./schedule { Convention, Session, Ticket, is_guest_list, ticks_per_second }
-import ./steering { Body, Neighbors }
+import ./steering { Body, Neighbors, eased }
 import ./vector { Vector }
 import ./walls { Step, Wall, is_in_sight }
 import ./wayfinding { Wayfinder }
 
 const tick_seconds = 1.0 / F64(ticks_per_second)
-
-// The share of the way from their velocity to the one they want that people go in a tick.
-const agility = 0.2
 
 // A guest allows this many seconds for getting to a session, and counts on only this pace.
 const trip_seconds = 16.0
@@ -24,16 +22,14 @@ pub data Guest { ticket: Ticket, session: Int, velocity: Vector = Vector {} }
 // Whether they're between sessions, and not just shuffling about at one.
 pub fn Guest.is_hurrying(self) -> Bool { @velocity.length() > steering.guest_pace * 0.6 }
 
-// A crowd keeps no record of her badge. It's shown one afresh at each tick. `footwork` is the part
-// of her velocity that comes from her own walking, and is only for the journal.
+// A crowd keeps no record of her badge. It's shown one afresh at each tick.
 pub type Crowd {
   pub readonly program: List<Session>,
   pub readonly guests: List<Guest>,
   pub readonly floor: Floor,
   pub readonly tick: Int,
   pub readonly wayfinder: Wayfinder,
-  pub readonly coordinator_velocity: Vector = Vector {},
-  pub readonly footwork: Vector = Vector {},
+  pub readonly gait: Gait,
 }
   claim @floor.inside + @floor.outside == @guests.size
   claim @tick >= 0
@@ -69,7 +65,7 @@ pub fn Crowd.new(
     panic("a partition is on someone's spot")
   }
 
-  Crowd { program, guests, floor, tick: 0, wayfinder }
+  Crowd { program, guests, floor, tick: 0, wayfinder, gait: Gait.at_rest() }
 }
 
 fn session_for(program: [Session], ticket: Ticket, tick: Int) -> Int {
@@ -145,12 +141,10 @@ pub fn Crowd.advance(edit self, showing: Convention, heading: Vector) {
   }
 
   guests = @steered_guests(showing)
-  current = @current(showing)
-  velocity = eased(@coordinator_velocity, current.carry(heading))
-  @floor.move_everyone(guests.map(guest => step_at(guest.velocity)), step_at(velocity))
+  gait = @gait.next(@current(showing), heading)
+  @floor.move_everyone(guests.map(guest => step_at(guest.velocity)), step_at(gait.velocity))
   @guests = guests
-  @coordinator_velocity = velocity
-  @footwork = eased(@footwork, current.footwork(heading))
+  @gait = gait
   @tick += 1
 }
 
@@ -199,5 +193,4 @@ fn Crowd.is_running_late(self, ticket: Ticket, session: Session, place: Vector) 
   seconds_taken + @wayfinder.effort(place, session.venue) / sure_pace > trip_seconds
 }
 
-fn eased(velocity: Vector, wanted: Vector) -> Vector { velocity + (wanted - velocity) * agility }
 fn step_at(velocity: Vector) -> Step { (velocity * tick_seconds).to_step() }

@@ -87,11 +87,11 @@ test "a stream parts round a stranger, and never moves her" {
 test "a flip turns a current into a gap, and another turns it back" {
   var crowd = in_a_stream_of(:magicians)
   run(edit crowd, 4, showing: :magicians)
-  expect crowd.coordinator_velocity.length() > 3.0
+  expect crowd.gait.velocity.length() > 3.0
   run(edit crowd, 1, showing: :beekeepers)
-  expect crowd.coordinator_velocity.length() < 0.1 and nearest_guest(crowd) > 0.5
+  expect crowd.gait.velocity.length() < 0.1 and nearest_guest(crowd) > 0.5
   run(edit crowd, 1, showing: :magicians)
-  expect crowd.coordinator_velocity.length() > 3.0
+  expect crowd.gait.velocity.length() > 3.0
 }
 
 test "a standing audience holds up a colleague, and lets a stranger through" {
@@ -247,7 +247,5 @@ fn expect_walls_to_hide_her(crowd: Crowd) {
     }
   }
 
-  if is_alone {
-    expect futures[0].coordinator_velocity == futures[1].coordinator_velocity
-  }
+  if is_alone { expect futures[0].gait.velocity == futures[1].gait.velocity }
 }

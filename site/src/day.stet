@@ -121,7 +121,7 @@ pub fn Day.advance(edit self, heading: Vector) {
   claim @journal.route[@crowd.tick].showing == @showing
 
   @crowd.advance(@showing, heading)
-  @journal.note(@crowd, @showing, is_steered: heading != Vector {})
+  @journal.note(@crowd, @showing)
 
   talk = @next_talk() else return
   is_there = @crowd.coordinator().distance_to(talk.venue.microphone()) <= arms_reach

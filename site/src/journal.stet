@@ -13,8 +13,7 @@ const least_stride = 0.5
 // A shorter walk than this is only someone moving up a line, or stepping aside.
 const fewest_strides = 5
 
-// `walked_share` is how much of the stride to this place she walked, from 0 to 1. She rode the
-// rest.
+// `walked_share` is how much of the stride to this place she walked, by the rule in `riding`.
 pub data Footprint { place: Vector, showing: Convention, walked_share: F64 }
 
 // A part of the day, from one tick to another, including both.
@@ -33,25 +32,12 @@ pub fn Journal.new(crowd: Crowd, showing: Convention) -> Journal {
 }
 
 // Call this after every tick.
-pub fn Journal.note(edit self, crowd: Crowd, showing: Convention, is_steered: Bool = false) {
+pub fn Journal.note(edit self, crowd: Crowd, showing: Convention) {
   place = crowd.coordinator()
-  walked_share = if not is_steered {
-    own_share(crowd, place - (@route.last()?.place else place))
-  } else if crowd.current(showing).is_sweeping() {
-    0.0
-  } else {
-    1.0
-  }
-
+  stride = place - (@route.last()?.place else place)
+  walked_share = crowd.gait.walked_share(stride, () => crowd.current(showing))
   @route.push(Footprint { place, showing, walked_share })
   if crowd.tick % ticks_per_census == 0 { @censuses.push(crowd.floor.guests) }
-}
-
-// How much of a stride is left over from her own walking, as she comes to a stop. It goes by the
-// stride's direction, since a wall may have taken some of her speed.
-fn own_share(crowd: Crowd, stride: Vector) -> F64 {
-  if stride == Vector {} { return 0.0 }
-  (crowd.footwork.dot(stride) / crowd.coordinator_velocity.dot(stride)).clamp(0.0, 1.0)
 }
 
 // Forgets all that was noted after this tick.
@@ -106,14 +92,14 @@ fn Journal.trails_of(self, guest: Int, span: Span) -> List<List<Point>> {
   walks.filter(walk => walk.size > fewest_strides)
 }
 
-pub data Totals { walked: F64 = 0.0, carried: F64 = 0.0, flips: Int = 0 }
+pub data Totals { walked: F64 = 0.0, ridden: F64 = 0.0, flips: Int = 0 }
 
 pub fn totals(route: [Footprint]) -> Totals {
   var sums = Totals {}
   for i in 1..route.size {
     stride = route[i - 1].place.distance_to(route[i].place)
     sums.walked += stride * route[i].walked_share
-    sums.carried += stride * (1.0 - route[i].walked_share)
+    sums.ridden += stride * (1.0 - route[i].walked_share)
     if route[i].showing != route[i - 1].showing { sums.flips += 1 }
   }
 

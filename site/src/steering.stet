@@ -6,10 +6,17 @@ import ./wayfinding { Wayfinder }
 // Everybody is late, so everybody hurries. This is in meters a second.
 pub const guest_pace = 4.0
 
+// The share of the way from their velocity to the one they want that people go in a tick.
+const agility = 0.2
+
 const standing_room = 0.42
 const walking_room = 0.95
 
 pub data Body { place: Vector, velocity: Vector }
+
+pub fn eased(velocity: Vector, wanted: Vector) -> Vector {
+  velocity + (wanted - velocity) * agility
+}
 
 // The velocity that would take someone to their spot if they had the hotel to themselves.
 pub fn toward_spot(wayfinder: Wayfinder, place: Vector, venue: Venue, spot: Vector) -> Vector {

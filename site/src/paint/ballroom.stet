@@ -110,7 +110,7 @@ fn Painter.notices(self, crowd: Crowd) {
 }
 
 fn coordinator(brush: Brush, scene: Playback) {
-  effort = min(scene.day().crowd.coordinator_velocity.length(), 1.0)
+  effort = min(scene.day().crowd.gait.velocity.length(), 1.0)
   brush.upright_at(scene.coordinator())
   figures.coordinator(brush, scene.day().showing, effort * (scene.seconds() * 14.0).sin())
 }
