@@ -1,22 +1,19 @@
 // Which way the player is asking the coordinator to walk. `keys` and `stage` say what's held, and
 // `game` asks at each tick. They give directions and places in meters across and down the screen.
 import ./course { Course }
+import ./orientation { Orientation }
 import ./vector { Vector }
 import ./walls { Point, Wall }
 
 var held_keys = Map<Text, Vector>()
 var held_pointers = Set<Int>()
-var is_turned = false
+var orientation = Orientation.wide
 var course: Course? = none
 
 pub live destination = @course.map(chosen => Vector.of(chosen.destination))
 
-// On a tall screen the hotel is drawn with its axes swapped, so input has to be swapped back.
-pub fn set_turned(turned: Bool) { @is_turned = turned }
-
-fn in_hotel(on_screen: Vector) -> Vector {
-  if @is_turned { on_screen.swapped() } else { on_screen }
-}
+// The controls turn with the picture.
+pub fn turn_to(painted: Orientation) { @orientation = painted }
 
 pub fn hold_key(code: Str, direction: Vector) {
   @held_keys[code] = direction
@@ -32,7 +29,9 @@ pub fn hold_pointer(id: Int, place: Vector, walls: [Wall]) {
 
 // A pointer that isn't held is only passing over.
 pub fn drag_pointer(id: Int, place: Vector, walls: [Wall]) {
-  if @held_pointers.has(id) { @course = Course(walls, in_hotel(place).to_point()) }
+  if @held_pointers.has(id) {
+    @course = Course(walls, @orientation.in_hotel(place).to_point())
+  }
 }
 
 pub fn release_pointer(id: Int) { @held_pointers.swap_remove(id) }
@@ -55,5 +54,5 @@ pub fn steer_from(place: Point) -> Vector {
 
   var heading = Vector {}
   for _, direction in @held_keys { heading += direction }
-  in_hotel(heading).with_length(1.0)
+  @orientation.in_hotel(heading).with_length(1.0)
 }

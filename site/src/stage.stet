@@ -11,13 +11,18 @@ import ./vector { Vector }
 
 fn keep_painting(canvas: HTMLCanvasElement) {
   _ = sharpen(canvas)
-  var painter = Painter(canvas, game.walls)
+  var painter = painter_for(canvas)
   loop {
-    if sharpen(canvas) or not painter.is_whole() { painter = Painter(canvas, game.walls) }
-    controls.set_turned(canvas.height > canvas.width)
+    if sharpen(canvas) or not painter.is_whole() { painter = painter_for(canvas) }
     painter.paint(game.scene, controls.destination)
     _ = await Window.next_frame()
   }
+}
+
+fn painter_for(canvas: HTMLCanvasElement) -> Painter {
+  painter = Painter(canvas, game.walls)
+  controls.turn_to(painter.orientation())
+  painter
 }
 
 // What a finger or the left button has done.

@@ -44,7 +44,7 @@ fn is_in_full_view(today: Day, guest: Int) -> Bool {
     and place.distance_to(today.crowd.coordinator()) > 4.0
     and place.distance_to(today.talks[0].venue.microphone()) > 4.0
     and notices_at(today.crowd.program, today.crowd.tick).all(notice => {
-      offset = place - Card.at(notice.from, false, 38.0).middle
+      offset = place - Card.at(notice.from, :wide, 38.0).middle
       offset.x.abs() > 2.7 or offset.y.abs() > 1.1
     })
 }

@@ -3,6 +3,7 @@ import browser
 import ../crowd { Crowd }
 import ../hotel { Venue }
 import ../notices { notices_at }
+import ../orientation { Orientation }
 import ../playback { Playback }
 import ../schedule { Session }
 import ../steering { guest_pace }
@@ -22,9 +23,11 @@ pub fn Painter.new(canvas: HTMLCanvasElement, walls: [Wall]) -> Painter {
   scenery.paint(Brush(backdrop), walls)
   brush = Brush(canvas)
   css_scale = F64(max(canvas.client_width, canvas.client_height)) / hotel.width
-  cards = Venue.all.map(venue => Card.at(venue, brush.is_turned, css_scale))
+  cards = Venue.all.map(venue => Card.at(venue, brush.orientation, css_scale))
   Painter { brush, backdrop, stamps: Stamps(brush.scale), cards }
 }
+
+pub fn Painter.orientation(self) -> Orientation { @brush.orientation }
 
 // Whether it still has the pictures that it copies into each frame.
 pub fn Painter.is_whole(self) -> Bool { not is_wiped(@backdrop) and @stamps.are_whole() }

@@ -2,6 +2,7 @@
 import browser
 import math { tau }
 import ../hotel
+import ../orientation { Orientation }
 import ../schedule { Convention }
 import ../vector { Vector, meters }
 import ../walls { Wall }
@@ -15,14 +16,14 @@ pub table color_of(convention: Convention) -> Str {
   :magicians  => "#b98cff"
 }
 
-// `scale` is in pixels to a meter. On a tall canvas the hotel is turned, so that east is down.
-pub data Brush { pen: CanvasRenderingContext2D, scale: F64, is_turned: Bool = false }
+// `scale` is in pixels to a meter.
+pub data Brush { pen: CanvasRenderingContext2D, scale: F64, orientation: Orientation }
 
 pub fn Brush.new(canvas: HTMLCanvasElement) -> Brush {
   Brush {
     pen: canvas.get_context("2d") else panic("this browser can't draw on a canvas"),
     scale: F64(max(canvas.width, canvas.height)) / hotel.width,
-    is_turned: canvas.height > canvas.width,
+    orientation: Orientation.of(canvas.width, canvas.height),
   }
 }
 
@@ -51,9 +52,7 @@ pub fn sharpen(canvas: HTMLCanvasElement) -> Bool {
   true
 }
 
-pub fn Brush.pixel(self, place: Vector) -> Vector {
-  (if @is_turned { place.swapped() } else { place }) * @scale
-}
+pub fn Brush.pixel(self, place: Vector) -> Vector { @orientation.on_screen(place) * @scale }
 
 // From now on the pen draws flat on the floor, in meters.
 pub fn Brush.on_floor(self) {

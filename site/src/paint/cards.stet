@@ -3,6 +3,7 @@ import browser
 import math { tau }
 import ../hotel { Venue }
 import ../notices { Notice }
+import ../orientation { Orientation }
 import ../schedule { Convention }
 import ../vector { Vector }
 import ../wayfinding { Wayfinder }
@@ -23,15 +24,10 @@ pub data Card { middle: Vector, letter: F64 }
 
 // On a small screen a card covers more floor, so that its letters stay 12 CSS pixels high, up to
 // the size at which two cards would touch.
-pub fn Card.at(venue: Venue, is_turned: Bool, css_pixels_per_meter: F64) -> Card {
+pub fn Card.at(venue: Venue, orientation: Orientation, css_pixels_per_meter: F64) -> Card {
   letter = (12.0 / css_pixels_per_meter).clamp(0.62, 1.2)
-  (room, microphone) = (Vector(hotel.width, hotel.height), venue.microphone())
-  (screen, ring) = if is_turned {
-    (room.swapped(), microphone.swapped())
-  } else {
-    (room, microphone)
-  }
-
+  screen = orientation.on_screen(Vector(hotel.width, hotel.height))
+  ring = orientation.on_screen(venue.microphone())
   inset = wall_room + letter * letters_across / 2.0
   drop = ring_room + letter * letters_down / 2.0
   y = if ring.y <= screen.y / 2.0 { ring.y + drop } else { ring.y - drop }

@@ -5,17 +5,17 @@ expect lines_of("To Velvet Stage") == ["To Velvet", "Stage"]
 expect lines_of("To Garden") == ["To Garden"]
 
 test "on any screen a card is by its venue, and clear of the signs, the rings and other cards" {
-  (is_turned, scale) = (each(false, true), each(4.0, 7.0, 10.0, 13.0, 22.0, 60.0))
-  screen = if is_turned { Vector(26.0, 44.0) } else { Vector(44.0, 26.0) }
+  (orientation, scale) = (each(Orientation.all), each(4.0, 7.0, 10.0, 13.0, 22.0, 60.0))
+  screen = if orientation == :tall { Vector(26.0, 44.0) } else { Vector(44.0, 26.0) }
   for venue in Venue.all {
-    card = Card.at(venue, is_turned, scale)
+    card = Card.at(venue, orientation, scale)
     (low, high) = (card.middle - card.reach(), card.middle + card.reach())
     expect low.x > 1.0 and low.y > 1.0 and high.x < screen.x - 1.0 and high.y < screen.y - 1.0
     for other in Venue.all {
-      ring = if is_turned { other.microphone().swapped() } else { other.microphone() }
+      ring = if orientation == :tall { other.microphone().swapped() } else { other.microphone() }
       gap = ring.distance_to(Vector(ring.x.clamp(low.x, high.x), ring.y.clamp(low.y, high.y)))
       expect gap > 1.2 and (gap < 1.5) == (other == venue)
-      apart = Card.at(other, is_turned, scale).middle - card.middle
+      apart = Card.at(other, orientation, scale).middle - card.middle
       expect other == venue or apart.x.abs() > high.x - low.x or apart.y.abs() > high.y - low.y
     }
   }
@@ -25,7 +25,7 @@ test "on any screen a card is by its venue, and clear of the signs, the rings an
 fn on_card(tab: BrowserTab, venue: Venue, x: F64, y: F64) -> TestColor {
   box = tab.bounding_box(css("canvas"))
   scale = max(box.width, box.height) / hotel.width
-  card = Card.at(venue, box.height > box.width, scale)
+  card = Card.at(venue, if box.height > box.width { :tall } else { :wide }, scale)
   at = (card.middle + Vector(x, y) * card.letter) * scale
   tab.color_at(css("canvas"), at.x, at.y)
 }
@@ -107,7 +107,7 @@ test "an arrow points the way on the screen, and a phone's letters are 12 pixels
   // From the Lounge it's west and a little north, and west is now up.
   expect arrow_at(tab, :lounge).dot(Vector(-0.5, -0.87)) > 0.85
   scale = tab.bounding_box(css("canvas")).height / hotel.width
-  expect Card.at(:lounge, true, scale).letter * scale > 11.9
+  expect Card.at(:lounge, :tall, scale).letter * scale > 11.9
 }
 
 test "she shows in front of a notice" with test_tabs {

@@ -72,7 +72,7 @@ fn verdict(brush: Brush, settled: Settled, card: Card, age: F64) {
   brush.pen.global_alpha = min(2.0 * (2.0 - age), 1.0)
 
   // Unless the hotel is turned, a stage's notice goes in front of it, and the label beyond that.
-  depth = if brush.is_turned { 4.0 } else { 3.0 + 2.0 * card.reach().y }
+  depth = if brush.orientation == :tall { 4.0 } else { 3.0 + 2.0 * card.reach().y }
   label_place = settled.venue.place(Vector(0.0, depth + 0.4 * age))
   match settled.outcome {
     :reached(spare_ticks) => {
@@ -98,7 +98,7 @@ pub fn paint_remark(brush: Brush, scene: Playback) {
   }
 
   // By the top wall there's no room for it over her head.
-  down = if brush.is_turned { Vector(1.0, 0.0) } else { Vector(0.0, 1.0) }
+  down = brush.orientation.in_hotel(Vector(0.0, 1.0))
   offset = if scene.coordinator().dot(down) < 3.5 { 1.8 } else { -2.0 }
   tag(brush, scene.coordinator() + down * offset, remark, "#ffffff")
 }
