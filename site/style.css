@@ -6,7 +6,7 @@
   color-scheme: dark;
   --font-heading: Georgia, "Liberation Serif", serif;
   --font-sans: system-ui, "Liberation Sans", sans-serif;
-  --night: #0a161c;
+  --night: #0a161c; /* src/paint/brush.stet has this as well. */
   --raised: #13262f;
   --cream: #f3ead6;
 }

@@ -4,8 +4,9 @@ import icons { Icon }
 import widgets/tabs
 import ./game
 import ./journal
-import ./paint/brush { Brush, blank_canvas, sharpen }
+import ./paint/brush { Brush, blank_canvas }
 import ./paint/diagram
+import ./painting { show_diagram }
 import ./run_sheet { RunSheet }
 import ./schedule { time_of_day }
 
@@ -67,20 +68,11 @@ pub view Diagram() {
         key={@leg else -1}
         role="img"
         aria-label="The day's flows, with your route on top"
-        on.mount={await keep_painted(element, @leg)}
+        on.mount={await show_diagram(element, @leg)}
       ></canvas>
     </tabs.Panel>
     <figcaption><Distances leg={@leg}/><Legend/></figcaption>
   </figure>
-}
-
-fn keep_painted(canvas: HTMLCanvasElement, leg: Int?) {
-  canvas.on_contextrestored(_ => diagram.paint(Brush(canvas), game.scene.day(), leg))
-  loop {
-    _ = sharpen(canvas)
-    diagram.paint(Brush(canvas), game.scene.day(), leg)
-    await Window.wait_for(["resize"])
-  }
 }
 
 fn save_picture(leg: Int?) {

@@ -5,25 +5,8 @@ import ./buttons { left_button, right_button }
 import ./controls
 import ./game
 import ./hotel
-import ./paint/ballroom { Painter }
-import ./paint/brush { sharpen }
+import ./painting { animate_room }
 import ./vector { Vector }
-
-fn keep_painting(canvas: HTMLCanvasElement) {
-  _ = sharpen(canvas)
-  var painter = painter_for(canvas)
-  loop {
-    if sharpen(canvas) or not painter.is_whole() { painter = painter_for(canvas) }
-    painter.paint(game.scene, controls.destination)
-    _ = await Window.next_frame()
-  }
-}
-
-fn painter_for(canvas: HTMLCanvasElement) -> Painter {
-  painter = Painter(canvas, game.walls)
-  controls.turn_to(painter.orientation())
-  painter
-}
 
 // What a finger or the left button has done.
 type Gesture = press | drag | release
@@ -53,7 +36,7 @@ pub view Stage() {
     key={game.occasion}
     role="img"
     aria-label="The ballroom"
-    on.mount={await keep_painting(element)}
+    on.mount={await animate_room(element)}
     on.pointerdown={if event.button == left_button { steer(:press, event) }}
     on.pointermove={steer(gesture_of(event), event)}
     on.pointerup={steer(:release, event)}

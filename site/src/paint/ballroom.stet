@@ -9,7 +9,7 @@ import ../schedule { Session }
 import ../steering { guest_pace }
 import ../vector { Vector }
 import ../walls { Wall }
-import ./brush { Brush, blank_canvas, color_of, is_wiped, serif }
+import ./brush { Brush, blank_canvas, color_of, is_wiped, night, serif }
 import ./cards { Card }
 import ./cues
 import ./figures { Stamps }
@@ -69,7 +69,7 @@ fn sign(brush: Brush, venue: Venue, session: Session?) {
   // The board covers any hats and ripples that reach over the wall, out to the canvas's edge.
   top = if brush.pixel(venue.forward()).y < 0.0 { -44.0 } else { -52.0 }
   scenery.along_wall(brush, venue)
-  brush.block(-(name_width + rest) / 2.0, top, name_width + rest, 96.0, "#0a161c")
+  brush.block(-(name_width + rest) / 2.0, top, name_width + rest, 96.0, night)
   brush.write(venue.label, -rest / 2.0, 3.0, name_font, "#f3ead6")
   if session is some(current) {
     (x, color) = ((name_width + sign_gap) / 2.0, color_of(current.convention))

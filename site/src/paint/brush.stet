@@ -10,7 +10,9 @@ import ../walls { Wall }
 pub const serif = "Georgia, 'Liberation Serif', serif"
 pub const sans = "system-ui, 'Liberation Sans', sans-serif"
 
-// style.css has these two colors as well.
+// style.css has these three colors as well.
+pub const night = "#0a161c"
+
 pub table color_of(convention: Convention) -> Str {
   :beekeepers => "#ffc233"
   :magicians  => "#b98cff"

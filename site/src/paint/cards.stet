@@ -7,9 +7,7 @@ import ../orientation { Orientation }
 import ../schedule { Convention }
 import ../vector { Vector }
 import ../wayfinding { Wayfinder }
-import ./brush { Brush, color_of, sans }
-
-const ink = "#0a161c"
+import ./brush { Brush, color_of, night, sans }
 
 // A card's size, in letters.
 const letters_across = 8.0
@@ -43,14 +41,14 @@ pub fn Card.paint(self, brush: Brush, notice: Notice, wayfinder: Wayfinder) {
   brush.pen.set_transform(unit, 0, 0, unit, origin.x, origin.y)
   (width, height) = (100.0 * letters_across, 100.0 * letters_down)
   brush.block(-width / 2.0, -height / 2.0, width, height, color_of(notice.convention), radius: 40.0)
-  brush.stroke(ink, 12.0)
+  brush.stroke(night, 12.0)
 
   emblem(brush, Vector(-312.0, -66.0), notice.convention)
   arrow(brush, Vector(-312.0, 62.0), brush.pixel(notice.direction(wayfinder)).with_length(1.0))
   lines = lines_of(notice.words())
   for i, line in lines {
     y = 5.0 + 116.0 * (F64(i) - F64(lines.size - 1) / 2.0)
-    brush.write(line, 70.0, y, "bold 100px {sans}", ink, max_width: 590.0)
+    brush.write(line, 70.0, y, "bold 100px {sans}", night, max_width: 590.0)
   }
 }
 
@@ -67,7 +65,7 @@ fn emblem(brush: Brush, middle: Vector, convention: Convention) {
       brush.trace(
         List.filled_by(7, i => middle + Vector.at_angle(tau * (F64(i) + 0.5) / 6.0) * 46.0)
       )
-      brush.stroke(ink, 14.0)
+      brush.stroke(night, 14.0)
     }
     :magicians => {
       line(brush, middle + Vector(-44.0, 44.0), middle + Vector(8.0, -8.0), 20.0)
@@ -82,10 +80,10 @@ fn emblem(brush: Brush, middle: Vector, convention: Convention) {
 
 fn arrow(brush: Brush, middle: Vector, direction: Vector) {
   line(brush, middle - direction * 48.0, middle + direction * 20.0, 20.0)
-  brush.arrowhead(middle + direction * 24.0, direction, 40.0, ink)
+  brush.arrowhead(middle + direction * 24.0, direction, 40.0, night)
 }
 
 fn line(brush: Brush, from: Vector, to: Vector, width: F64) {
   brush.trace([from, to])
-  brush.stroke(ink, width)
+  brush.stroke(night, width)
 }

@@ -6,7 +6,7 @@ import ../day { Settled, arms_reach }
 import ../playback { Playback }
 import ../schedule { Convention, Session, in_seconds, ticks_per_second }
 import ../vector { Vector }
-import ./brush { Brush, color_of, sans }
+import ./brush { Brush, color_of, night, sans }
 import ./cards { Card }
 import ./figures
 
@@ -53,7 +53,7 @@ fn beacon(brush: Brush, talk: Session, scene: Playback) {
 
   brush.on_floor()
   brush.faded(0.8 * (1.0 - pulse), () => brush.ring(place, arms_reach + 2.4 * pulse, color, 0.12))
-  brush.disc(place, arms_reach - 0.1, "#0a161c")
+  brush.disc(place, arms_reach - 0.1, night)
   brush.ring(place, arms_reach - 0.1, "#ffffff40", 0.2)
 
   brush.upright_at(place)
@@ -120,5 +120,5 @@ fn tag(brush: Brush, place: Vector, text: Str, color: Str) {
   x = max(min(brush.pixel(place).x, F64(brush.pen.canvas.width) - inset), inset)
   y = max(brush.pixel(place).y, 0.85 * size + brush.scale)
   brush.block(x - half, y - 0.85 * size, 2.0 * half, 1.7 * size, color, radius: 0.85 * size)
-  brush.write(text, x, y + 0.05 * size, font, "#0a161c")
+  brush.write(text, x, y + 0.05 * size, font, night)
 }

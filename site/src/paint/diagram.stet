@@ -6,7 +6,7 @@ import ../journal { Footprint, Span }
 import ../schedule { Convention }
 import ../vector { Vector }
 import ../walls { Wall }
-import ./brush { Brush, color_of, sans }
+import ./brush { Brush, color_of, sans, serif }
 import ./scenery
 
 const paper = "#f6efdf"
@@ -36,7 +36,12 @@ fn floor_plan(brush: Brush, walls: [Wall]) {
   for venue in Venue.all { brush.disc(venue.anchor(), hotel.platform_radius, "#dccfb0") }
   for wall in walls { brush.wall(wall, "#6f6857") }
   scenery.margin(brush, paper)
-  for venue in Venue.all { scenery.sign(brush, venue, venue.label, ink) }
+  for venue in Venue.all { venue_name(brush, venue) }
+}
+
+fn venue_name(brush: Brush, venue: Venue) {
+  scenery.along_wall(brush, venue)
+  brush.write(venue.label, 0.0, 3.0, "60px {serif}", ink, max_width: 960.0)
 }
 
 // Each walk is faint, so the busiest lanes build up the strongest color. The tracks take turns, or

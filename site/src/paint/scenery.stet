@@ -6,7 +6,7 @@ import ../floor { ballroom_east, ballroom_west }
 import ../hotel { Venue }
 import ../vector { Vector, meters }
 import ../walls { Wall }
-import ./brush { Brush, serif }
+import ./brush { Brush, night }
 
 const west = meters(ballroom_west)
 const east = meters(ballroom_east)
@@ -20,7 +20,7 @@ pub fn paint(brush: Brush, walls: [Wall]) {
   tiles(brush)
   for venue in Venue.all { platform(brush, venue) }
   all_walls(brush, walls)
-  margin(brush, "#0a161c")
+  margin(brush, night)
 }
 
 fn carpet(brush: Brush) {
@@ -102,10 +102,4 @@ pub fn margin(brush: Brush, color: Str) {
 pub fn along_wall(brush: Brush, venue: Venue) {
   brush.upright_at(venue.place(Vector(0.0, -0.52)))
   brush.pen.rotate(-brush.pixel(venue.forward()).with_length(1.0).x * tau / 4.0)
-}
-
-// Writes on the wall behind a venue.
-pub fn sign(brush: Brush, venue: Venue, text: Str, color: Str) {
-  along_wall(brush, venue)
-  brush.write(text, 0.0, 3.0, "60px {serif}", color, max_width: 960.0)
 }
