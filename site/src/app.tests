@@ -1,5 +1,5 @@
-import test_tabs { css, open_tab }
-import ./helpers { clock, start_day, wait_in_steps }
+import test_tabs { becomes_true, css, open_tab, wait }
+import ./helpers { clock, send_to, start_day, wait_in_steps }
 
 with test_tabs
 
@@ -16,4 +16,14 @@ test "with only one frame a second, the game slows down and doesn't skip ahead" 
   tab.click("Open the doors")
   wait_in_steps(18s)
   expect clock(tab) == "8:20 am" and tab.texts(css(".result"))[0] == "12 s"
+}
+
+test "README.md's example reaches Friday's first microphone, with about six seconds to spare" {
+  set_time_limit(120s)
+  delay = each(0s, 3s)
+  tab = start_day()
+  wait(delay)
+  send_to(tab, 32.0, 24.0)
+  expect becomes_true(12s, () => tab.count(css(".reached")) == 1)
+  expect tab.texts(css(".reached .result"))[0].starts_with("+6.")
 }
