@@ -1,5 +1,6 @@
 // A day in play, with as much of its past as the player can still go back to.
 import ./day { Day, Move, Snapshot }
+import ./floor { is_fair_move }
 import ./schedule { ticks_per_second }
 
 pub const rewinds_per_day = 3
@@ -64,6 +65,7 @@ pub fn History.flip_badge(edit self) { @day.flip_badge() }
 
 pub fn History.play_tick(edit self, move: Move) {
   claim identical(@day.crowd, (old @day.crowd).advanced(@day.showing, move.heading))
+  claim is_fair_move(old @day.crowd.floor, @day.crowd.floor)
   claim @earliest
     == if @day.outcomes == old @day.outcomes { old @earliest } else { @day.crowd.tick }
 
